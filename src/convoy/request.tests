@@ -1,0 +1,47 @@
+const source = `
+  {
+    "goods": ["water", "fuel"],
+    "incompatible": [["fuel", "water"]],
+    "towns": [{"name": "Arden", "population": 40,
+               "essentials": {"water": {"stock": 90, "daily_use_per_person": 7.5}}}],
+    "trucks": [{"name": "T1", "max_kg": 9000, "max_pallets": 12, "reaches": ["Arden"]}],
+    "pallets": [{"id": "W1", "town": "Arden", "aid_group": "Relief", "goods": "water", "kg": 950,
+                 "supplies": {"water": 900}, "set": "tank"}]
+  }
+  `
+
+fn error_after(written: Str, replacement: Str) -> Text {
+  _ = Request.from_json(source.replace(written, replacement)) catch e {
+    return "{e.path}: {e.reason}"
+  }
+
+  "no error"
+}
+
+test "a request is read from JSON" {
+  request = Request.from_json(source)
+  expect request.incompatible == [("fuel", "water")]
+  expect request.towns[0].essentials.get("water")?.daily_use_per_person == 7.5
+  expect request.pallets[0].set == "tank"
+}
+
+test "a pallet only supplies its own town, with what it holds" {
+  pallet = Request.from_json(source).pallets[0]
+  expect pallet.amount_for("Arden", "water") == 900
+  expect pallet.amount_for("Brill", "water") == 0
+  expect pallet.amount_for("Arden", "food") == 0
+}
+
+test "a misspelled field is refused" {
+  expect error_after(`"set"`, `"sett"`).contains("sett")
+  expect error_after(`"incompatible"`, `"incompatable"`).contains("incompatable")
+}
+
+test "a value that's out of range is refused, with its place" {
+  expect error_after("950", "0") == "pallets[0].kg: must be at least 1"
+  expect error_after(`"stock": 90`, `"stock": -1`)
+    == "towns[0].essentials.water.stock: can't be negative"
+  expect error_after(`"W1"`, `" "`) == "pallets[0].id: can't be blank"
+  expect error_after("9000", "-1").starts_with("trucks[0].max_kg: ")
+  expect error_after("7.5", "0.0000001").contains("daily_use_per_person")
+}

@@ -1,0 +1,37 @@
+// Short ways to write the parts of a request, for all the tests.
+import ./request { Amount, Essential, Kilograms, Pallet, Request, Town, Truck }
+
+// Returns a town of 100 people who use 1 unit of water a day each.
+pub fn town(name: Str, water: Amount) -> Town {
+  essential = Essential { stock: water, daily_use_per_person: 1 }
+  Town { name, population: 100, essentials: Map.of_pairs([("water", essential)]) }
+}
+
+pub fn truck(name: Str, max_kg: u32, max_pallets: u32, reaches: Str = "Arden Brill") -> Truck {
+  Truck { name, max_kg, max_pallets, reaches: reaches.words().map(word => Text(word)) }
+}
+
+// Returns a pallet that supplies no essential.
+pub fn pallet(id: Str, goods: Str, kg: Kilograms = 100, to: Str = "Arden") -> Pallet {
+  Pallet { id, town: to, aid_group: "Relief", goods, kg }
+}
+
+// Returns a pallet that gives a `town` one day of water.
+pub fn water(id: Str, to: Str = "Arden", kg: Kilograms = 100) -> Pallet {
+  Pallet { ..pallet(id, "water", kg, to), supplies: Map.of_pairs([("water", 100)]) }
+}
+
+pub fn in_set(set: Str, member: Pallet) -> Pallet { Pallet { ..member, set: Text(set) } }
+
+// Returns a request in which Arden has 1 day of water, Brill has 3, and fuel can't ride with water.
+pub fn request_for(trucks: [Truck], pallets: [Pallet]) -> Request {
+  Request {
+    goods: ["water", "fuel", "pump", "hoses", "tents"],
+    incompatible: [("fuel", "water")],
+    towns: [town("Arden", 100), town("Brill", 300)],
+    trucks: copy trucks,
+    pallets: copy pallets,
+  }
+}
+
+pub fn ids(pallets: [Pallet]) -> Text { pallets.map(each_pallet => each_pallet.id).join(" ") }

@@ -1,0 +1,101 @@
+// Refuses a request whose parts don't agree. Most of these are typing mistakes that would otherwise
+// give a plan that looks right, with a set split or a town passed over.
+import ./request { Essential, Pallet, Request, Town }
+
+pub type Problem =
+  | repeated(kind: Text, name: Text)
+  | unknown_town(named_by: Text, town: Text)
+  | unknown_goods(named_by: Text, goods: Text)
+  | unknown_essential(pallet: Text, town: Text, essential: Text)
+  | incompatible_with_itself(goods: Text)
+  | set_of_one(set: Text)
+  | set_for_two_towns(set: Text)
+  | too_large(town: Text, essential: Text)
+
+pub Problem is Shown {
+  fn text(self) -> Text {
+    match self {
+      :repeated(kind, name) => "{kind} '{name}' is listed twice"
+      :unknown_town(named_by, town) => "{named_by} names the town '{town}', which isn't listed"
+      :unknown_goods(named_by, goods) => "{named_by} names the goods '{goods}', which aren't listed"
+      :unknown_essential(pallet, town, essential) =>
+        "pallet '{pallet}' supplies '{essential}', which isn't among the essentials of '{town}'"
+      :incompatible_with_itself(goods) => "'{goods}' is marked incompatible with itself"
+      :set_of_one(set) => "set '{set}' has only one pallet. Is its name misspelled?"
+      :set_for_two_towns(set) => "set '{set}' has pallets for different towns"
+      :too_large(town, essential) => "the figures for '{essential}' in '{town}' are too large"
+    }
+  }
+}
+
+pub fn validate(request: Request) fails Problem {
+  goods = distinct_names("goods", request.goods.map(name => name))
+  towns = distinct_names("town", request.towns.map(town => town.name))
+  _ = distinct_names("truck", request.trucks.map(truck => truck.name))
+  _ = distinct_names("pallet", request.pallets.map(pallet => pallet.id))
+
+  for (first, second) in request.incompatible {
+    if not goods.has(first) { fail :unknown_goods("an incompatible pair", first) }
+    if not goods.has(second) { fail :unknown_goods("an incompatible pair", second) }
+    if first == second { fail :incompatible_with_itself(first) }
+  }
+
+  for truck in request.trucks {
+    for town in truck.reaches {
+      if not towns.has(town) { fail :unknown_town("truck '{truck.name}'", town) }
+    }
+  }
+
+  for pallet in request.pallets {
+    if not goods.has(pallet.goods) { fail :unknown_goods("pallet '{pallet.id}'", pallet.goods) }
+    validate_destination(pallet, request.towns)
+  }
+
+  validate_sets(request.pallets)
+  for town in request.towns {
+    for name, essential in town.essentials {
+      if not is_computable(town, name, essential, request.pallets) {
+        fail :too_large(town.name, name)
+      }
+    }
+  }
+}
+
+fn distinct_names(kind: Str, names: [Text]) -> Set<Text> fails Problem {
+  var seen = Set<Text>()
+  for name in names {
+    if not seen.add(name) { fail :repeated(kind, name) }
+  }
+
+  seen
+}
+
+fn validate_destination(pallet: Pallet, towns: [Town]) fails Problem {
+  town = towns.first_where(each_town => each_town.name == pallet.town)
+    else fail :unknown_town("pallet '{pallet.id}'", pallet.town)
+  for essential, _ in pallet.supplies {
+    if not town.essentials.has(essential) {
+      fail :unknown_essential(pallet.id, town.name, essential)
+    }
+  }
+}
+
+fn validate_sets(pallets: [Pallet]) fails Problem {
+  for name, members in pallets.group_by(pallet => pallet.set) {
+    set = name else continue
+    if members.size == 1 { fail :set_of_one(set) }
+    if members.any(pallet => pallet.town != members[0].town) { fail :set_for_two_towns(set) }
+  }
+}
+
+// Says whether the town's daily use, its stock and its days of supply (in hundredths) each fit in
+// 64 bits, even if all that's requested for it arrives.
+fn is_computable(town: Town, name: Str, essential: Essential, pallets: [Pallet]) -> Bool {
+  daily_use = essential.daily_use_per_person.units.checked_mul(town.population) else return false
+  var stock = essential.stock.units
+  for pallet in pallets {
+    stock = stock.checked_add(pallet.amount_for(town.name, name).units) else return false
+  }
+
+  daily_use == 0 or stock.mul_div(100, daily_use, :down) is not none
+}
