@@ -60,3 +60,10 @@ pub fn group(requested: [Pallet]) -> List<Consignment> {
     kg: entry.value.sum(pallet => Int(pallet.kg)),
   })
 }
+
+pub fn Consignment.has_goods(self, goods: Str) -> Bool {
+  @pallets.any(pallet => pallet.goods == goods)
+}
+
+// A valid request sends all of a set to one town.
+pub fn Consignment.town(self) -> Str { @pallets[0].town }
