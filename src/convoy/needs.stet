@@ -1,0 +1,48 @@
+// How long each town's essentials will last.
+import ./request { Amount, Pallet, Request }
+
+pub type Days = Decimal(2)
+
+// One essential in one town. `daily_use` is for the whole town.
+pub data Need { town: Text, essential: Text, population: u32, stock: Amount, daily_use: Amount }
+
+// Lists every essential of every town, in the request's order. The request has to be valid.
+pub fn list(request: Request) -> List<Need> {
+  var needs = List<Need>()
+  for town in request.towns {
+    for name, essential in town.essentials {
+      needs.push(Need {
+        town: town.name,
+        essential: name,
+        population: town.population,
+        stock: essential.stock,
+        daily_use: essential.daily_use_per_person * town.population,
+      })
+    }
+  }
+
+  needs
+}
+
+// Returns none if the town uses none of it, and so never runs out.
+pub fn Need.days_left(self) -> Days? {
+  claim (result is none) == (@daily_use == 0)
+
+  // The stock really lasts that long, and wouldn't last another hundredth of a day.
+  claim if result is some(days) {
+    days.units * @daily_use.units <= 100 * @stock.units < (days.units + 1) * @daily_use.units
+  }
+
+  if @daily_use == 0 { return none }
+  Days.units(Int(i128(@stock.units) * 100 / @daily_use.units))
+}
+
+// Compares days of supply exactly, without the rounding of `days_left`.
+pub fn Need.runs_out_before(self, other: Need) -> Bool {
+  i128(@stock.units) * other.daily_use.units < i128(other.stock.units) * @daily_use.units
+}
+
+// Returns what these pallets would add to the stock.
+pub fn Need.amount_in(self, pallets: [Pallet]) -> Amount {
+  pallets.sum(pallet => pallet.amount_for(@town, @essential))
+}
