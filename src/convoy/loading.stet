@@ -34,6 +34,13 @@ pub fn Loading.has_room(self, item: Size, truck: Size) -> Bool {
   added.kg <= @spare_kg(truck) and added.pallets.size <= @spare_pallets(truck)
 }
 
+// Says whether the truck would have room if it were empty.
+pub fn Loading.is_big_enough(self, item: Size, truck: Size) -> Bool {
+  added = @cargo[item].consignment
+  limits = @request.trucks[truck]
+  added.kg <= limits.max_kg and added.pallets.size <= limits.max_pallets
+}
+
 pub fn Loading.reaches(self, item: Size, truck: Size) -> Bool {
   @cargo[item].consignment.pallets.all(pallet => @request.trucks[truck].reaches.has(pallet.town))
 }

@@ -31,6 +31,7 @@ pub data Pallet {
 }
 
 pub Request is Json
+pub Truck is Json
 pub Pallet is Json
 
 // Reads a request from JSON. A misspelled field is refused, since skipping one such as `set` or

@@ -1,0 +1,59 @@
+import ./reasons { Reason }
+import ./request { Pallet, Truck }
+import ./samples { ids, in_set, pallet, request_for, truck, water }
+
+fn deferred_for(trucks: [Truck], pallets: [Pallet]) -> List<(Text, Reason)> {
+  plan(request_for(trucks, pallets)).deferred.map(left => (left.pallet.id, left.reason))
+}
+
+test "the lowest town fills the truck before a better supplied one gets any" {
+  pallets = [water("B", "Brill"), water("A1"), water("A2")]
+  result = plan(request_for([truck("T", 900, 2)], pallets))
+  expect result.manifests.map(manifest => (ids(manifest.pallets), manifest.kg)) == [("A1 A2", 200)]
+  expect result.deferred == [Deferred { pallet: pallets[0], reason: :no_room }]
+  expect result.supply == [
+    Supply { town: "Arden", essential: "water", delivered: 200, days_before: 1, days_after: 3 },
+    Supply { town: "Brill", essential: "water", delivered: 0, days_before: 3, days_after: 3 },
+  ]
+  expect result.turns.map(turn => (turn.pallet_ids.join(" "), turn.shortage?.days_left))
+    == [("A1", 1), ("A2", 2)]
+}
+
+test "a town that can't be helped doesn't hold up the rest" {
+  expect deferred_for([truck("T", 900, 2, "Brill")], [water("A"), water("B", "Brill")])
+    == [("A", :unreachable)]
+}
+
+test "a set that doesn't fit stays behind whole, and smaller cargo takes the room" {
+  well = [in_set("well", pallet("P", "pump")), in_set("well", pallet("H", "hoses"))]
+  expect deferred_for([truck("T", 900, 2)], [water("W")] + well + [pallet("X", "tents")])
+    == [("P", :no_room), ("H", :no_room)]
+}
+
+test "a set isn't spread over two trucks" {
+  well = [in_set("well", pallet("P", "pump")), in_set("well", pallet("H", "hoses"))]
+  expect deferred_for([truck("T1", 900, 1), truck("T2", 900, 1)], well)
+    == [("P", :too_big), ("H", :too_big)]
+}
+
+test "a pallet is too big if no truck that reaches its town could carry it" {
+  trucks = [truck("small", 99, 9, "Arden"), truck("large", 900, 9, "Brill")]
+  expect deferred_for(trucks, [water("W")]) == [("W", :too_big)]
+}
+
+test "incompatible goods are deferred, whether in one set or already aboard" {
+  trucks = [truck("T", 900, 9)]
+  expect deferred_for(trucks, [pallet("F", "fuel"), water("W")]) == [("F", :incompatible_load)]
+  expect deferred_for(trucks, [in_set("camp", pallet("F", "fuel")), in_set("camp", water("W"))])
+    == [("F", :incompatible_set), ("W", :incompatible_set)]
+}
+
+test "there may be no trucks, or no pallets" {
+  expect deferred_for([], [water("W")]) == [("W", :unreachable)]
+  expect deferred_for([truck("T", 0, 0)], [water("W")]) == [("W", :too_big)]
+  expect plan(request_for([truck("T", 900, 9)], [])).manifests[0].pallets.is_empty()
+}
+
+test "a request with a mistake gets no plan" {
+  expect plan(request_for([], [water("W"), water("W")])) fails :repeated("pallet", "W")
+}
