@@ -36,7 +36,9 @@ pub Pallet is Json
 
 // Reads a request from JSON. A misspelled field is refused, since skipping one such as `set` or
 // `incompatible` would silently drop a rule.
-pub fn Request.from_json(source: [u8]) -> Request { json.decode_strict<Request>(source) }
+pub fn Request.from_json(source: [u8]) -> Request fails json.Error {
+  json.decode_strict<Request>(source)
+}
 
 // Returns what this pallet adds to a town's stock of an essential.
 pub fn Pallet.amount_for(self, town: Str, essential: Str) -> Amount {

@@ -1,0 +1,36 @@
+// Shares a relief convoy's weight and space by raising the lowest days of supply first.
+//
+// This is all that a caller imports. Build a Request, or read one with `Request.from_json`, and
+// pass it to `plan`.
+
+pub module
+
+import ./needs
+import ./outcome
+import ./planner
+import ./reasons
+import ./request
+import ./validation
+
+pub type Request = request.Request
+pub type Town = request.Town
+pub type Essential = request.Essential
+pub type Truck = request.Truck
+pub type Pallet = request.Pallet
+pub type Name = request.Name
+pub type Kilograms = request.Kilograms
+pub type Quantity = request.Quantity
+pub type Amount = request.Amount
+pub type Problem = validation.Problem
+
+pub type Plan = outcome.Plan
+pub type Manifest = outcome.Manifest
+pub type Supply = outcome.Supply
+pub type Days = needs.Days
+pub type Deferred = outcome.Deferred
+pub type Reason = reasons.Reason
+pub type Turn = outcome.Turn
+pub type Shortage = outcome.Shortage
+
+// Decides what goes on each truck. It only fails if the request has a mistake in it.
+pub fn plan(wanted: Request) -> Plan fails Problem { planner.plan(wanted) }

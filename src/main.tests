@@ -1,0 +1,85 @@
+// These tests run the real main on a simulated machine.
+import server/scenarios { CommandResult, run_command }
+
+const flood: Str = embed "../examples/flood.json"
+const flood_report: Str = embed "../examples/flood.txt"
+
+fn with_tool(scene: fn()) {
+  scenarios.run(main, autostart: false, files: [("flood.json", flood)], scene)
+}
+
+fn refusal(message: Str) -> CommandResult {
+  CommandResult { exit_code: 1, stderr: "convoy: {message}\n" }
+}
+
+test "the example is planned, from a file or from standard input" with scenarios {
+  with_tool(() => {
+    expect run_command("flood.json --explain") == CommandResult { stdout: flood_report }
+
+    (without_turns, _) = flood_report.cut_text("\nOrder of choice")
+    expect run_command("-", input: flood) == CommandResult { stdout: without_turns }
+  })
+}
+
+test "the JSON is the library's plan" with scenarios {
+  with_tool(() => {
+    printed = run_command("flood.json --json").stdout
+    expect json.decode_strict<convoy.Plan>(printed) == convoy.plan(Request.from_json(flood))
+    expect printed.contains(`"reason": "unreachable"`) and printed.contains(`"days_after": 3.25`)
+  })
+}
+
+test "an empty request gets an empty plan" with scenarios {
+  with_tool(() => {
+    expect run_command("-", input: `{"goods": [], "towns": [], "trucks": [], "pallets": []}`)
+      == CommandResult {
+        stdout: "Days of supply, lowest first\n\nAid groups\n\nDeferred: 0 pallets\n",
+      }
+  })
+}
+
+test "an essential that isn't used has no days, and is listed last" with scenarios {
+  with_tool(() => {
+    deserted = flood.replace(`"population": 60`, `"population": 0`)
+    expect run_command("-", input: deserted).stdout.contains("not used  not used\n\nAid groups")
+  })
+}
+
+test "a name can't send control characters to the terminal" with scenarios {
+  with_tool(() => {
+    hostile = flood.replace("Lorry", `Lo\u001brry`).replace("Arden", `Ar\u001bden`)
+    result = run_command("- --explain", input: hostile)
+    expect result.exit_code == 0 and not result.stdout.bytes.has(27)
+  })
+}
+
+test "a mistake in the request is named, and nothing is planned" with scenarios {
+  with_tool(() => {
+    expect run_command("-", input: flood.replace(`"kg": 180`, `"kg": 0`))
+      == refusal("line 25: pallets[6].kg: must be at least 1")
+    expect run_command("-", input: flood.replace(`"H1"`, `"P1"`))
+      == refusal("pallet 'P1' is listed twice")
+    expect run_command("-", input: "\{\n\"goods\": [")
+      == refusal("line 2: must be JSON, but ends too soon")
+  })
+}
+
+test "a missing file or a wrong command line exits with 2" with scenarios {
+  with_tool(() => {
+    expect run_command("x")
+      == CommandResult { exit_code: 2, stderr: "convoy: \"x\": no such file or folder\n" }
+    expect run_command("").exit_code == 2
+  })
+}
+
+test "a damaged request is refused or planned, and never panics" (position: u16, new_byte: u8) {
+  var damaged = copy flood.bytes
+  damaged[Int(position) % damaged.size] = new_byte
+  request = Request.from_json(damaged) catch e {
+    expect not describe(e, damaged).is_empty()
+    return
+  }
+
+  plan = convoy.plan(request) catch _ { return }
+  expect report.text(plan, explain: true).contains("Deferred: ")
+}
