@@ -1,5 +1,5 @@
 import ./request { Pallet, Truck }
-import ./samples { ids, request_for, truck, water }
+import ./samples { ids, in_set, pallet, request_for, truck, water }
 
 // Stows the pallets in order, and returns each truck's ids.
 fn stowed(trucks: [Truck], pallets: [Pallet]) -> List<Text> {
@@ -16,4 +16,36 @@ test "a truck that reaches more towns is kept for them" {
 test "a town's cargo is kept on one truck while there's room" {
   pallets = [water("A1"), water("B1", "Brill"), water("A2"), water("A3"), water("A4")]
   expect stowed([truck("T1", 900, 3), truck("T2", 900, 3)], pallets) == ["A1 A2 A3", "B1 A4"]
+}
+
+test "cargo moves along a chain of trucks to free the only one that reaches a town" {
+  trucks = [
+    truck("T1", 900, 1, "Arden Brill"),
+    truck("T2", 900, 1, "Brill Corve"),
+    truck("T3", 900, 1, "Corve Dunn"),
+  ]
+  expect stowed(trucks, [water("B", "Brill"), water("C", "Corve"), water("A")]) == ["A", "B", "C"]
+}
+
+test "water is gathered on one truck to free another for fuel" {
+  pallets = [water("A"), water("B", "Brill"), pallet("F", "fuel")]
+  expect stowed([truck("T1", 900, 3), truck("T2", 900, 3)], pallets) == ["F", "A B"]
+}
+
+test "heavy and light pallets trade places" {
+  trucks = [truck("T1", 1000, 2), truck("T2", 1000, 2)]
+  pallets = [water("L1", kg: 100), water("L2", kg: 100), water("H1", kg: 900), water("H2", kg: 900)]
+  expect stowed(trucks, pallets) == ["L2 H2", "L1 H1"]
+}
+
+test "several pallets move to make room for a set" {
+  trucks = [truck("T1", 900, 2), truck("T2", 900, 1), truck("T3", 900, 1)]
+  well = [in_set("well", pallet("P", "pump")), in_set("well", pallet("H", "hoses"))]
+  expect stowed(trucks, [water("A"), water("B")] + well) == ["P H", "A", "B"]
+}
+
+test "a search that fails leaves everything where it was" {
+  trucks = [truck("T1", 900, 2), truck("T2", 900, 1), truck("T3", 900, 5, "Brill")]
+  well = [in_set("well", pallet("P", "pump")), in_set("well", pallet("H", "hoses"))]
+  expect stowed(trucks, [water("A"), water("B")] + well) == ["A B", "", ""]
 }
