@@ -5,6 +5,7 @@ import ./needs { Need }
 import ./outcome { Deferred, Manifest, Plan, Shortage, Supply, Turn }
 import ./priority { Queue }
 import ./reasons
+import ./repacking { Repacker }
 import ./request { Request }
 import ./stowing
 import ./validation { Problem }
@@ -19,9 +20,10 @@ pub fn plan(request: Request) -> Plan fails Problem {
 }
 
 fn fill(edit loading: Loading) -> List<Turn> {
+  repacker = Repacker(loading)
   var queue = Queue(loading), turns = List<Turn>()
   while queue.next(loading) is some(choice) {
-    if stowing.stow(edit loading, choice.item) {
+    if stowing.stow(edit loading, repacker, choice.item) {
       loaded = loading.cargo[choice.item].consignment
       queue.record_loaded(loaded)
       turns.push(turn_for(loaded, choice.need))

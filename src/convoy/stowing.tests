@@ -4,7 +4,8 @@ import ./samples { ids, in_set, pallet, request_for, truck, water }
 // Stows the pallets in order, and returns each truck's ids.
 fn stowed(trucks: [Truck], pallets: [Pallet]) -> List<Text> {
   var loading = Loading(request_for(trucks, pallets))
-  for item in 0..loading.cargo.size { _ = stow(edit loading, item) }
+  repacker = Repacker(loading)
+  for item in 0..loading.cargo.size { _ = stow(edit loading, repacker, item) }
   List.filled_by(trucks.size, at => ids(loading.pallets_on(at)))
 }
 
@@ -29,19 +30,19 @@ test "cargo moves along a chain of trucks to free the only one that reaches a to
 
 test "water is gathered on one truck to free another for fuel" {
   pallets = [water("A"), water("B", "Brill"), pallet("F", "fuel")]
-  expect stowed([truck("T1", 900, 3), truck("T2", 900, 3)], pallets) == ["F", "A B"]
+  expect stowed([truck("T1", 900, 1), truck("T2", 900, 3)], pallets) == ["F", "A B"]
 }
 
 test "heavy and light pallets trade places" {
-  trucks = [truck("T1", 1000, 2), truck("T2", 1000, 2)]
-  pallets = [water("L1", kg: 100), water("L2", kg: 100), water("H1", kg: 900), water("H2", kg: 900)]
-  expect stowed(trucks, pallets) == ["L2 H2", "L1 H1"]
+  trucks = [truck("T1", 1000, 2), truck("T2", 990, 2)]
+  pallets = [water("L1", kg: 100), water("L2", kg: 150), water("H1", kg: 900), water("H2", kg: 840)]
+  expect stowed(trucks, pallets) == ["L1 H1", "L2 H2"]
 }
 
 test "several pallets move to make room for a set" {
-  trucks = [truck("T1", 900, 2), truck("T2", 900, 1), truck("T3", 900, 1)]
+  trucks = [truck("T1", 900, 2), truck("T2", 900, 1), truck("T3", 100, 1)]
   well = [in_set("well", pallet("P", "pump")), in_set("well", pallet("H", "hoses"))]
-  expect stowed(trucks, [water("A"), water("B")] + well) == ["P H", "A", "B"]
+  expect stowed(trucks, [water("A", kg: 200), water("B")] + well) == ["P H", "A", "B"]
 }
 
 test "a search that fails leaves everything where it was" {

@@ -1,0 +1,146 @@
+// Searches for a way to rearrange the trucks so that they take one more consignment. It works on
+// its own copy of the figures, and only proposes: the Loading still tests each move that's made.
+//
+// Trying every arrangement could take years, so this is a guided ejection search, as used in
+// vehicle routing. A consignment that fits nowhere pushes others off a truck, and those then look
+// for room in turn. Light cargo is pushed off first, and cargo gets harder to push off each time
+// that it's stuck. It can miss an arrangement, most of all a very tight one.
+import random { Rng }
+import ./loading { Loading }
+
+// How many times cargo may be placed before a search gives up. More steps find more arrangements,
+// but they're all spent on most consignments that end up deferred.
+const max_steps = 5000
+
+// One consignment. `carriers` are the trucks that could take it if they were empty.
+type Piece { kg: Int, pallet_count: Int, kind: Size, carriers: List<Size> }
+
+// What stays the same throughout a plan. Pieces with the same goods are of one kind, and
+// `clashes[a][b]` says whether two kinds have to be kept apart.
+pub type Repacker { pieces: List<Piece>, clashes: List<List<Bool>> }
+
+pub fn Repacker.new(loading: Loading) -> Repacker {
+  var kinds = Map<List<Text>, Size>(), first_of_kind = List<Size>(), pieces = List<Piece>()
+  for item, cargo in loading.cargo {
+    pallets = cargo.consignment.pallets
+    var goods = pallets.map(pallet => Text(pallet.goods)).sorted()
+    goods.dedup()
+    kind = kinds.get_or_insert(goods, first_of_kind.size)
+    if kind == first_of_kind.size { first_of_kind.push(item) }
+
+    var carriers = List<Size>()
+    for truck in 0..loading.holds.size {
+      if loading.reaches(item, truck) and loading.is_big_enough(item, truck) {
+        carriers.push(truck)
+      }
+    }
+
+    pieces.push(Piece { kg: cargo.consignment.kg, pallet_count: pallets.size, kind, carriers })
+  }
+
+  clashes = first_of_kind.map(a => first_of_kind.map(b => loading.clash(a, b)))
+  Repacker { pieces, clashes }
+}
+
+// One truck during a search.
+type Bay { aboard: List<Size>, spare_kg: Int, spare_pallets: Int }
+
+// `homeless` are the pieces that still need a truck, and `grip` is the cost of pushing each piece
+// off.
+type Search { bays: List<Bay>, homeless: List<Size>, grip: List<Int>, rng: Rng }
+
+// A way to put a piece on a truck, by first taking `ejected` off it.
+type Way { truck: Size, ejected: List<Size>, cost: Int }
+
+// Returns each truck's cargo in an arrangement that has all that's loaded, and `item` too.
+pub fn Repacker.arrange_with(self, loading: Loading, item: Size) -> List<List<Size>>? {
+  bays = List.filled_by(loading.holds.size, truck => Bay {
+    aboard: loading.holds[truck].aboard,
+    spare_kg: loading.spare_kg(truck),
+    spare_pallets: loading.spare_pallets(truck),
+  })
+
+  if @is_hopeless(bays, @pieces[item]) { return none }
+
+  // The seed is fixed, so the same request always gets the same plan.
+  var search = Search {
+    bays,
+    homeless: [item],
+    grip: @pieces.map(piece => piece.kg),
+    rng: random.new(item),
+  }
+
+  for _ in 0..max_steps {
+    next = search.homeless.pop() else break
+    search.place(self, next)
+  }
+
+  if search.homeless.is_empty() { search.bays.map(bay => bay.aboard) } else { none }
+}
+
+fn Repacker.is_hopeless(self, bays: [Bay], piece: Piece) -> Bool {
+  piece.carriers.is_empty()
+    or @clashes[piece.kind][piece.kind]
+    or piece.kg > bays.sum(bay => bay.spare_kg)
+    or piece.pallet_count > bays.sum(bay => bay.spare_pallets)
+}
+
+// Puts a piece on the truck where that costs least, and makes what it pushes off homeless.
+fn Search.place(edit self, repacker: Repacker, item: Size) {
+  piece = repacker.pieces[item]
+  var best: Way? = none
+  for truck in piece.carriers {
+    ejected = @choose_ejected(repacker, piece, truck)
+    cost = blur(edit @rng, 1 + ejected.sum(other => @grip[other]))
+    if best is some(other) and other.cost <= cost { continue }
+    best = Way { truck, ejected, cost }
+  }
+
+  way = best else panic("cargo that was aboard, or isn't hopeless, has a carrier")
+  if not way.ejected.is_empty() { @grip[item] += piece.kg }
+
+  edit bay = @bays[way.truck]
+  bay.aboard.retain(other => not way.ejected.has(other))
+  for other in way.ejected {
+    bay.spare_kg += repacker.pieces[other].kg
+    bay.spare_pallets += repacker.pieces[other].pallet_count
+    @homeless.push(other)
+  }
+
+  bay.aboard.push(item)
+  bay.spare_kg -= piece.kg
+  bay.spare_pallets -= piece.pallet_count
+}
+
+// Chooses what to take off a truck so that the piece fits: all that's incompatible with it, and
+// then the cheapest of the rest, one at a time.
+fn Search.choose_ejected(edit self, repacker: Repacker, piece: Piece, truck: Size) -> List<Size> {
+  bay = @bays[truck]
+  pieces = repacker.pieces
+  var ejected = bay.aboard.filter(other => repacker.clashes[piece.kind][pieces[other].kind])
+  loop {
+    missing_kg = piece.kg - bay.spare_kg - ejected.sum(other => pieces[other].kg)
+    missing_pallets =
+      piece.pallet_count - bay.spare_pallets - ejected.sum(other => pieces[other].pallet_count)
+    if missing_kg <= 0 and missing_pallets <= 0 { return ejected }
+
+    var best: Size? = none, best_cost = 0
+    for other in bay.aboard {
+      if ejected.has(other) { continue }
+
+      // One that isn't enough by itself means that at least two have to go.
+      is_enough = pieces[other].kg >= missing_kg and pieces[other].pallet_count >= missing_pallets
+      cost = blur(edit @rng, if is_enough { @grip[other] } else { 2 * @grip[other] })
+      if best is none or cost < best_cost {
+        best = other
+        best_cost = cost
+      }
+    }
+
+    ejected.push(best else panic("a carrier has room once it's empty"))
+  }
+}
+
+// Scales a cost by a factor that varies about tenfold. With exact costs, or even a twofold blur,
+// the search goes in circles on small convoys.
+fn blur(edit rng: Rng, cost: Int) -> Int { cost * (100 + rng.below(1024)) }
