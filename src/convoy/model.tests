@@ -1,0 +1,232 @@
+// Compares whole plans with a slow model, which is written from the rules in NOTES.md and calls
+// none of the planning code. It tries every arrangement of the cargo, so it only suits small
+// convoys.
+import random
+import ./convoy { Amount, Essential, Pallet, Plan, Reason, Request, Town, Truck }
+
+const town_names: List<Text> = ["Arden", "Brill", "Corve"]
+const essential_names: List<Text> = ["water", "food"]
+const goods_names: List<Text> = ["water", "food", "fuel", "chlorine"]
+
+// Draws from few values, so that ties, exact fits and clashes are common.
+fn random_request(seed: Int, truck_count: Int) -> Request {
+  var rng = random.new(seed), towns = List<Town>(), trucks = List<Truck>(), pallets = List<Pallet>()
+  for name in town_names {
+    var essentials = Map<Text, Essential>()
+    for essential in essential_names {
+      essentials[essential] = Essential {
+        stock: Amount(10 * rng.below(4)),
+        daily_use_per_person: Amount(rng.below(4)),
+      }
+    }
+
+    towns.push(Town { name, population: u32(5 + 5 * rng.below(2)), essentials })
+  }
+
+  for at in 0..truck_count {
+    reaches = town_names.filter(_ => rng.chance(0.75)).map(name => convoy.Name(name))
+    trucks.push(Truck {
+      name: "T{at}",
+      max_kg: u32(100 * rng.below(10)),
+      max_pallets: u32(1 + rng.below(4)),
+      reaches,
+    })
+  }
+
+  for number in 0..rng.below(14) {
+    town = town_names[rng.below(3)]
+    size = if rng.chance(0.2) { 2 + rng.below(2) } else { 1 }
+    for member in 0..size {
+      var supplies = Map<Text, Amount>()
+      for essential in essential_names {
+        if rng.chance(0.45) { supplies[essential] = Amount(10 * rng.below(4)) }
+      }
+
+      pallets.push(Pallet {
+        id: "P{number}.{member}",
+        town,
+        aid_group: "G{rng.below(2)}",
+        goods: goods_names[rng.below(4)],
+        kg: u32(100 + 100 * rng.below(3)),
+        supplies,
+        set: if size > 1 { "S{number}" } else { none },
+      })
+    }
+  }
+
+  rng.shuffle(edit pallets)
+  Request {
+    goods: ["water", "food", "fuel", "chlorine"],
+    incompatible: [("fuel", "food"), ("food", "chlorine")],
+    towns,
+    trucks,
+    pallets,
+  }
+}
+
+fn has_room(truck: Truck, load: [Pallet]) -> Bool {
+  load.sum(pallet => Int(pallet.kg)) <= truck.max_kg and load.size <= truck.max_pallets
+}
+
+fn is_compatible(request: Request, load: [Pallet]) -> Bool {
+  load.all(a => load.all(b => not request.incompatible.has((a.goods, b.goods))))
+}
+
+fn is_allowed(request: Request, truck: Truck, load: [Pallet]) -> Bool {
+  has_room(truck, load)
+    and is_compatible(request, load)
+    and load.all(pallet => truck.reaches.has(pallet.town))
+}
+
+fn unit_of(request: Request, pallet: Pallet) -> List<Pallet> {
+  request.pallets.filter(
+    other => other.id == pallet.id or (other.set is not none and other.set == pallet.set)
+  )
+}
+
+// Says whether there's any way at all to add these units to the trucks' loads.
+fn can_add(request: Request, units: [List<Pallet>], loads: [List<Pallet>]) -> Bool {
+  unit = units.last() else return true
+  for at, truck in request.trucks {
+    var tried = copy loads
+    tried[at].extend(unit)
+    if is_allowed(request, truck, tried[at]) and can_add(request, units[..units.size - 1], tried) {
+      return true
+    }
+  }
+
+  false
+}
+
+fn delivered(load: [Pallet], town: Str, essential: Str) -> F64 {
+  load
+    .filter(pallet => pallet.town == town)
+    .sum(pallet => F64(pallet.supplies.get(essential) else 0))
+}
+
+// The figures are small whole numbers, so floats keep their ratios' order and ties.
+fn days_with(load: [Pallet], town: Town, name: Str) -> F64? {
+  essential = try town.essentials.get(name)
+  daily_use = F64(essential.daily_use_per_person) * F64(town.population)
+  if daily_use == 0.0 { return none }
+  (F64(essential.stock) + delivered(load, town.name, name)) / daily_use
+}
+
+// The lowest rank goes first: days, population, the need's place, yield, and the group's weight.
+fn rank(request: Request, aboard: [Pallet], unit: [Pallet]) -> (F64, Int, Int, F64, Int) {
+  group_kg = unit
+      .map(
+        pallet => aboard
+          .filter(other => other.aid_group == pallet.aid_group)
+          .sum(other => Int(other.kg))
+      )
+      .min()
+    else panic("a unit has a pallet")
+  kg_per_space = request.trucks.sum(truck => Int(truck.max_kg))
+    / request.trucks.sum(truck => Int(truck.max_pallets))
+  room = max(unit.sum(pallet => Int(pallet.kg)), unit.size * kg_per_space)
+
+  var lowest = (F64.infinity(), 0, 0, 0.0, group_kg), place = 0
+  for town in request.towns {
+    for essential in essential_names {
+      place += 1
+      amount = delivered(unit, town.name, essential)
+      if amount > 0.0 and days_with(aboard, town, essential) is some(days) {
+        for_need = (days, -Int(town.population), place, -amount / F64(room), group_kg)
+        if for_need < lowest { lowest = for_need }
+      }
+    }
+  }
+
+  lowest
+}
+
+// Returns the ids of what's chosen at each turn.
+fn model_turns(request: Request) -> List<List<Text>> {
+  var waiting = List<List<Pallet>>(), chosen = List<List<Pallet>>(), aboard = List<Pallet>()
+  for pallet in request.pallets { _ = waiting.push_unique(unit_of(request, pallet)) }
+
+  empty = List.filled(request.trucks.size, List<Pallet>())
+  while waiting.find_min_by(unit => rank(request, aboard, unit)) is some(at) {
+    unit = waiting.remove(at)
+    if can_add(request, chosen + [unit], empty) {
+      aboard.extend(unit)
+      chosen.push(unit)
+    }
+  }
+
+  chosen.map(unit => unit.map(pallet => Text(pallet.id)))
+}
+
+fn model_reason(request: Request, plan: Plan, unit: [Pallet]) -> Reason {
+  reaching = plan.manifests.filter(manifest => manifest.truck.reaches.has(unit[0].town))
+  if reaching.is_empty() { return :unreachable }
+  if not is_compatible(request, unit) { return :incompatible_set }
+  if reaching.all(manifest => not has_room(manifest.truck, unit)) { return :too_big }
+  if reaching.all(manifest => not has_room(manifest.truck, manifest.pallets + unit)) {
+    return :no_room
+  }
+
+  :incompatible_load
+}
+
+fn expect_rules_kept(request: Request, plan: Plan) {
+  aboard = plan.manifests.flat_map(manifest => manifest.pallets)
+  listed = aboard + plan.deferred.map(left => left.pallet)
+  expect listed.sorted_by(pallet => pallet.id[..])
+    == request.pallets.sorted_by(pallet => pallet.id[..])
+  expect plan.turns.flat_map(turn => turn.pallet_ids).sorted()
+    == aboard.map(pallet => Text(pallet.id)).sorted()
+  expect plan.manifests.map(manifest => manifest.truck) == request.trucks
+
+  for manifest in plan.manifests {
+    expect is_allowed(request, manifest.truck, manifest.pallets)
+    expect manifest.kg == manifest.pallets.sum(pallet => Int(pallet.kg))
+    for pallet in manifest.pallets {
+      expect unit_of(request, pallet).all(member => manifest.pallets.has(member))
+    }
+  }
+
+  for left in plan.deferred {
+    unit = unit_of(request, left.pallet)
+    expect left.reason == model_reason(request, plan, unit)
+    expect not plan.manifests.any(
+      manifest => is_allowed(request, manifest.truck, manifest.pallets + unit)
+    )
+  }
+
+  expect plan.supply.size == 6
+  for at, line in plan.supply {
+    town = request.towns[at / 2]
+    expect line.town == town.name and line.essential == essential_names[at % 2]
+    expect F64(line.delivered) == delivered(aboard, line.town, line.essential)
+    expect is_rounded_down(line.days_before, days_with([], town, line.essential))
+    expect is_rounded_down(line.days_after, days_with(aboard, town, line.essential))
+  }
+}
+
+fn is_rounded_down(shown: convoy.Days?, exact: F64?) -> Bool {
+  days = shown else return exact is none
+  exact is some(value) and F64(days) <= value < F64(days + 0.01)
+}
+
+test "every plan keeps the rules" (seed: Int) {
+  request = random_request(seed, 1 + seed.floor_mod(4))
+  expect_rules_kept(request, convoy.plan(request))
+}
+
+test "one truck is loaded exactly as the model does it" (seed: Int) {
+  request = random_request(seed, 1)
+  expect convoy.plan(request).turns.map(turn => turn.pallet_ids) == model_turns(request)
+}
+
+// The search isn't promised to find every arrangement, so this has fixed seeds. They show that it
+// misses none in ordinary small cases.
+test "small convoys leave nothing behind that any arrangement had room for" {
+  set_time_limit(120s)
+  for seed in 0..300 {
+    request = random_request(seed, 2 + seed % 2)
+    expect (seed, convoy.plan(request).turns.map(turn => turn.pallet_ids))
+      == (seed, model_turns(request))
+  }
+}
