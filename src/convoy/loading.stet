@@ -2,6 +2,9 @@
 // refuses what a truck can't carry, so no way of choosing cargo can break a truck's rules.
 import ./consignment { Consignment }
 import ./request { Pallet, Request }
+import ./rules {
+  can_carry, has_no_marked_pair, has_whole_sets, is_among, reaches_all, times_listed, with_its_set,
+}
 
 // `truck` is a position in the request's trucks, or none while the consignment waits.
 pub data Cargo { consignment: Consignment, truck: Size? = none }
@@ -14,8 +17,100 @@ pub type Loading {
   pub readonly cargo: List<Cargo>,
   pub readonly holds: List<Hold>,
 }
+  claim @holds.size == @request.trucks.size
+
+  // The cargo is what was requested, with no set split.
+  claim every each_one in @cargo {
+    every pallet in each_one.consignment.pallets {
+      identical(each_one.consignment.pallets, with_its_set(@request.pallets, pallet))
+    }
+  }
+  claim every id: Text {
+    @cargo.sum(each_one => times_listed(each_one.consignment.pallets, id))
+      == times_listed(@request.pallets, id)
+  }
+
+  // The holds agree with the cargo.
+  claim every item, each_one in @cargo {
+    if each_one.truck is some(truck) { truck < @holds.size and @holds[truck].aboard.has(item) }
+  }
+  claim every truck, hold in @holds {
+    every item in hold.aboard { item < @cargo.size and @cargo[item].truck == truck }
+  }
+  claim every truck, hold in @holds {
+    hold.kg == kg_on(@cargo, truck) and hold.pallet_count == count_on(@cargo, truck)
+  }
+
+  // Each truck keeps to its limits and its towns, and has no incompatible goods.
+  claim every truck, hold in @holds {
+    hold.kg <= @request.trucks[truck].max_kg
+      and hold.pallet_count <= @request.trucks[truck].max_pallets
+  }
+  claim every each_one in @cargo {
+    if each_one.truck is some(truck) {
+      reaches_all(@request.trucks[truck], each_one.consignment.pallets)
+    }
+  }
+  claim every a in @cargo {
+    every b in @cargo {
+      if a.truck is not none and a.truck == b.truck {
+        has_no_marked_pair(@request, a.consignment.pallets, b.consignment.pallets)
+      }
+    }
+  }
+
+pub spec fn kg_on(cargo: [Cargo], truck: Int) -> Int {
+  cargo.sum(each_one => if each_one.truck == truck { each_one.consignment.kg } else { 0 })
+}
+
+pub spec fn count_on(cargo: [Cargo], truck: Int) -> Int {
+  cargo.sum(each_one => if each_one.truck == truck { each_one.consignment.pallets.size } else { 0 })
+}
+
+pub spec fn times_on(cargo: [Cargo], truck: Int, id: Text) -> Int {
+  cargo.sum(each_one => if each_one.truck == truck {
+    times_listed(each_one.consignment.pallets, id)
+  } else {
+    0
+  })
+}
+
+// Returns all the pallets that are on a truck.
+pub spec fn load_of(cargo: [Cargo], truck: Int) -> [Pallet] {
+  claim result.sum(pallet => pallet.kg) == kg_on(cargo, truck)
+  claim result.size == count_on(cargo, truck)
+  claim every id: Text { times_listed(result, id) == times_on(cargo, truck, id) }
+  claim every pallet in result {
+    any each_one in cargo {
+      each_one.truck == truck and is_among(pallet, each_one.consignment.pallets)
+    }
+  }
+
+  claim every each_one in cargo {
+    if each_one.truck == truck {
+      every pallet in each_one.consignment.pallets { is_among(pallet, result) }
+    }
+  }
+
+  last = cargo.last() else return []
+  earlier = load_of(cargo[..cargo.size - 1], truck)
+  if last.truck == truck { earlier + last.consignment.pallets } else { earlier }
+}
+
+// Says that the truck's rules allow it to take this consignment as well.
+pub spec fn Loading.could_take(self, item: Int, truck: Int) -> Bool {
+  0 <= item < @cargo.size
+    and 0 <= truck < @holds.size
+    and can_carry(
+      @request,
+      @request.trucks[truck],
+      load_of(@cargo, truck) + @cargo[item].consignment.pallets,
+    )
+}
 
 pub fn Loading.new(take request: Request) -> Loading {
+  claim identical(result.request, old request)
+
   cargo = consignment.group(request.pallets).map(each_one => Cargo { consignment: each_one })
   holds = List.filled(request.trucks.size, Hold {})
   Loading { request, cargo, holds }
@@ -47,6 +142,13 @@ pub fn Loading.reaches(self, item: Size, truck: Size) -> Bool {
 
 // Says whether the goods of two consignments have to be kept apart. They may be the same one.
 pub fn Loading.clash(self, item: Size, other: Size) -> Bool {
+  spec these = @cargo[item].consignment.pallets
+  spec those = @cargo[other].consignment.pallets
+
+  claim result
+    == not (has_no_marked_pair(@request, these, those)
+      and has_no_marked_pair(@request, those, these))
+
   a = @cargo[item].consignment
   b = @cargo[other].consignment
   @request.incompatible.any(
@@ -57,6 +159,8 @@ pub fn Loading.clash(self, item: Size, other: Size) -> Bool {
 
 // Says whether the truck can take this consignment on top of what it carries now.
 pub fn Loading.fits(self, item: Size, truck: Size) -> Bool {
+  claim result == @could_take(item, truck)
+
   @has_room(item, truck)
     and @reaches(item, truck)
     and not @clash(item, item)
@@ -64,6 +168,8 @@ pub fn Loading.fits(self, item: Size, truck: Size) -> Bool {
 }
 
 pub fn Loading.fits_somewhere(self, item: Size) -> Bool {
+  claim result == any truck in 0..@holds.size { @could_take(item, truck) }
+
   for truck in 0..@holds.size {
     if @fits(item, truck) { return true }
   }
@@ -95,8 +201,15 @@ pub fn Loading.unload(edit self, item: Size) {
 
 // Lists a truck's pallets in the request's order, but with each set's side by side.
 pub fn Loading.pallets_on(self, truck: Size) -> List<Pallet> {
+  require truck < @holds.size
+  claim identical(result, load_of(@cargo, truck))
+  claim can_carry(@request, @request.trucks[truck], result)
+  claim has_whole_sets(@request.pallets, result)
+
   var pallets = List<Pallet>()
-  for cargo in @cargo {
+  for at, cargo in @cargo {
+    invariant identical(pallets, load_of(@cargo[..at], truck))
+
     if cargo.truck == truck { pallets.extend(cargo.consignment.pallets) }
   }
 

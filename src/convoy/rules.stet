@@ -10,16 +10,17 @@ pub spec fn reaches_all(truck: Truck, pallets: [Pallet]) -> Bool {
   every pallet in pallets { truck.reaches.has(pallet.town) }
 }
 
-pub spec fn are_compatible(request: Request, pallets: [Pallet]) -> Bool {
-  every a in pallets {
-    every b in pallets { not request.incompatible.has((a.goods, b.goods)) }
+// Says that no pair is marked with goods from `first` on its left and from `second` on its right.
+pub spec fn has_no_marked_pair(request: Request, first: [Pallet], second: [Pallet]) -> Bool {
+  every a in first {
+    every b in second { not request.incompatible.has((a.goods, b.goods)) }
   }
 }
 
 pub spec fn can_carry(request: Request, truck: Truck, pallets: [Pallet]) -> Bool {
   is_within_limits(truck, pallets)
     and reaches_all(truck, pallets)
-    and are_compatible(request, pallets)
+    and has_no_marked_pair(request, pallets, pallets)
 }
 
 pub spec fn travel_together(a: Pallet, b: Pallet) -> Bool {
@@ -33,4 +34,16 @@ pub spec fn with_its_set(requested: [Pallet], pallet: Pallet) -> [Pallet] {
 
 pub spec fn times_listed(pallets: [Pallet], id: Text) -> Int {
   pallets.sum(pallet => Int(pallet.id == id))
+}
+
+pub spec fn is_among(pallet: Pallet, pallets: [Pallet]) -> Bool {
+  any other in pallets { identical(other, pallet) }
+}
+
+// Says that each of these pallets was requested just as it is, and has the rest of its set with it.
+pub spec fn has_whole_sets(requested: [Pallet], pallets: [Pallet]) -> Bool {
+  every pallet in pallets {
+    is_among(pallet, requested)
+      and every other in with_its_set(requested, pallet) { is_among(other, pallets) }
+  }
 }
