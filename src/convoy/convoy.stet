@@ -33,4 +33,11 @@ pub type Turn = outcome.Turn
 pub type Shortage = outcome.Shortage
 
 // Decides what goes on each truck. It only fails if the request has a mistake in it.
-pub fn plan(wanted: Request) -> Plan fails Problem { planner.plan(wanted) }
+pub fn plan(wanted: Request) -> Plan fails Problem {
+  claim if succeeds { result.has_safe_trucks(wanted) }
+  claim if succeeds { result.keeps_sets_whole(wanted) }
+  claim if succeeds { result.lists_each_pallet_once(wanted) }
+  claim if succeeds { result.defers_nothing_that_fits(wanted) }
+
+  planner.plan(wanted)
+}

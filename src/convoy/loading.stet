@@ -108,6 +108,15 @@ pub spec fn Loading.could_take(self, item: Int, truck: Int) -> Bool {
     )
 }
 
+// Says that no truck could take any of the cargo that's waiting.
+pub spec fn Loading.is_full(self) -> Bool {
+  every item, each_one in @cargo {
+    if each_one.truck is none {
+      every truck in 0..@holds.size { not @could_take(item, truck) }
+    }
+  }
+}
+
 pub fn Loading.new(take request: Request) -> Loading {
   claim identical(result.request, old request)
 

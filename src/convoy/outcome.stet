@@ -2,7 +2,8 @@
 import json { Json }
 import ./needs { Days }
 import ./reasons { Reason }
-import ./request { Amount, Pallet, Truck }
+import ./request { Amount, Pallet, Request, Truck }
+import ./rules { can_carry, has_whole_sets, times_listed, with_its_set }
 
 pub data Plan {
   manifests: List<Manifest>,  // One for each truck, in the request's order.
@@ -28,3 +29,39 @@ pub data Turn { pallet_ids: List<Text>, town: Text, shortage: Shortage? }
 pub data Shortage { essential: Text, days_left: Days }
 
 pub Plan is Json
+
+// Says that each truck has a manifest, which shows its true weight, keeps to its limits and its
+// towns, and has no incompatible goods.
+pub spec fn Plan.has_safe_trucks(self, request: Request) -> Bool {
+  @manifests.size == request.trucks.size and every at, manifest in @manifests {
+    identical(manifest.truck, request.trucks[at])
+      and manifest.kg == manifest.pallets.sum(pallet => pallet.kg)
+      and can_carry(request, manifest.truck, manifest.pallets)
+  }
+}
+
+pub spec fn Plan.keeps_sets_whole(self, request: Request) -> Bool {
+  every manifest in @manifests { has_whole_sets(request.pallets, manifest.pallets) }
+}
+
+// Says that each requested pallet is listed once, and that no other is listed.
+pub spec fn Plan.lists_each_pallet_once(self, request: Request) -> Bool {
+  every id: Text {
+    @manifests.sum(manifest => times_listed(manifest.pallets, id))
+        + @deferred.sum(left => Int(left.pallet.id == id))
+      == Int(any pallet in request.pallets { pallet.id == id })
+  }
+}
+
+// Says that no truck could add a deferred pallet, along with its set, to its manifest.
+pub spec fn Plan.defers_nothing_that_fits(self, request: Request) -> Bool {
+  every left in @deferred {
+    every manifest in @manifests {
+      not can_carry(
+        request,
+        manifest.truck,
+        manifest.pallets + with_its_set(request.pallets, left.pallet),
+      )
+    }
+  }
+}

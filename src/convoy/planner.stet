@@ -1,25 +1,45 @@
 // Makes a plan, by loading whatever's turn it is until nothing more fits.
 import ./consignment { Consignment }
-import ./loading { Loading }
+import ./loading { Loading, load_of }
 import ./needs { Need }
 import ./outcome { Deferred, Manifest, Plan, Shortage, Supply, Turn }
 import ./priority { Queue }
 import ./reasons
 import ./repacking { Repacker }
 import ./request { Request }
+import ./rules { can_carry, has_whole_sets, is_among, times_listed }
 import ./stowing
 import ./validation { Problem }
 
 pub fn plan(request: Request) -> Plan fails Problem {
+  claim if succeeds { result.has_safe_trucks(request) }
+  claim if succeeds { result.keeps_sets_whole(request) }
+  claim if succeeds { result.lists_each_pallet_once(request) }
+  claim if succeeds { result.defers_nothing_that_fits(request) }
+
   validation.validate(request)
   var loading = Loading(request)
   turns = fill(edit loading)
   manifests = list_manifests(loading)
   supply = needs.list(request).map(need => supply_of(need, manifests))
-  Plan { manifests, supply, deferred: list_deferred(loading), turns }
+  deferred = list_deferred(loading)
+  prove every id: Text {
+    manifests.sum(manifest => times_listed(manifest.pallets, id))
+        + deferred.sum(left => Int(left.pallet.id == id))
+      == times_listed(request.pallets, id)
+  }
+
+  prove every id: Text {
+    times_listed(request.pallets, id) == Int(any pallet in request.pallets { pallet.id == id })
+  }
+
+  Plan { manifests, supply, deferred, turns }
 }
 
 fn fill(edit loading: Loading) -> List<Turn> {
+  claim identical(loading.request, old loading.request)
+  claim loading.is_full()
+
   repacker = Repacker(loading)
   var queue = Queue(loading), turns = List<Turn>()
   while queue.next(loading) is some(choice) {
@@ -45,8 +65,35 @@ fn turn_for(loaded: Consignment, chosen_for: Need?) -> Turn {
 }
 
 fn list_manifests(loading: Loading) -> List<Manifest> {
+  claim result.size == loading.holds.size
+  claim every at, manifest in result {
+    identical(manifest.truck, loading.request.trucks[at])
+      and identical(manifest.pallets, load_of(loading.cargo, at))
+      and manifest.kg == manifest.pallets.sum(pallet => pallet.kg)
+      and can_carry(loading.request, manifest.truck, manifest.pallets)
+      and has_whole_sets(loading.request.pallets, manifest.pallets)
+  }
+
+  claim every id: Text {
+    result.sum(manifest => times_listed(manifest.pallets, id))
+      == loading.cargo.sum(cargo => if cargo.truck is none {
+        0
+      } else {
+        times_listed(cargo.consignment.pallets, id)
+      })
+  }
+
   var manifests = List<Manifest>()
   for at, truck in loading.request.trucks {
+    invariant every id: Text {
+      manifests.sum(manifest => times_listed(manifest.pallets, id))
+        == loading.cargo.sum(cargo => if cargo.truck is some(on) and on < at {
+          times_listed(cargo.consignment.pallets, id)
+        } else {
+          0
+        })
+    }
+
     manifests.push(Manifest { truck, kg: loading.holds[at].kg, pallets: loading.pallets_on(at) })
   }
 
@@ -54,6 +101,21 @@ fn list_manifests(loading: Loading) -> List<Manifest> {
 }
 
 fn list_deferred(loading: Loading) -> List<Deferred> {
+  claim every left in result {
+    any cargo in loading.cargo {
+      cargo.truck is none and is_among(left.pallet, cargo.consignment.pallets)
+    }
+  }
+
+  claim every id: Text {
+    result.sum(left => Int(left.pallet.id == id))
+      == loading.cargo.sum(cargo => if cargo.truck is none {
+        times_listed(cargo.consignment.pallets, id)
+      } else {
+        0
+      })
+  }
+
   var deferred = List<Deferred>()
   for item, cargo in loading.cargo {
     if cargo.truck is not none { continue }

@@ -52,6 +52,9 @@ pub fn Queue.is_open(self, loading: Loading, item: Size) -> Bool {
 
 // Returns the consignment to try next, or none when there's nothing left to try.
 pub fn Queue.next(self, loading: Loading) -> Choice? {
+  // It only gives up when no truck could take anything more.
+  claim if result is none { loading.is_full() }
+
   if @most_urgent(loading) is some(at) {
     demand = @demands[at]
     return Choice { item: @best_offer(loading, demand.offers), need: demand.need }

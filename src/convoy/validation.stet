@@ -1,6 +1,7 @@
 // Refuses a request whose parts don't agree. Most of these are typing mistakes that would otherwise
 // give a plan that looks right, with a set split or a town passed over.
 import ./request { Essential, Pallet, Request, Town }
+import ./rules { times_listed }
 
 pub type Problem =
   | repeated(kind: Text, name: Text)
@@ -29,6 +30,10 @@ pub Problem is Shown {
 }
 
 pub fn validate(request: Request) fails Problem {
+  claim if succeeds {
+    every pallet in request.pallets { times_listed(request.pallets, pallet.id) == 1 }
+  }
+
   goods = distinct_names("goods", request.goods.map(name => name))
   towns = distinct_names("town", request.towns.map(town => town.name))
   _ = distinct_names("truck", request.trucks.map(truck => truck.name))
@@ -62,6 +67,10 @@ pub fn validate(request: Request) fails Problem {
 }
 
 fn distinct_names(kind: Str, names: [Text]) -> Set<Text> fails Problem {
+  claim if succeeds {
+    every name in names { names.count_of(name) == 1 }
+  }
+
   var seen = Set<Text>()
   for name in names {
     if not seen.add(name) { fail :repeated(kind, name) }
