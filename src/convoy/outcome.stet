@@ -1,9 +1,9 @@
 // What a plan is made of.
 import json { Json }
-import ./needs { Days }
+import ./needs { Days, is_days_of }
 import ./reasons { Reason }
-import ./request { Amount, Pallet, Request, Truck }
-import ./rules { can_carry, has_whole_sets, times_listed, with_its_set }
+import ./request { Amount, Pallet, Request, Town, Truck }
+import ./rules { can_carry, has_whole_sets, supplied, times_listed, with_its_set }
 
 pub data Plan {
   manifests: List<Manifest>,  // One for each truck, in the request's order.
@@ -64,4 +64,20 @@ pub spec fn Plan.defers_nothing_that_fits(self, request: Request) -> Bool {
       )
     }
   }
+}
+
+// Says that the days shown follow from the town's own figures and from what the manifests bring it.
+pub spec fn Plan.shows_true_days(self, request: Request) -> Bool {
+  every line in @supply {
+    line.delivered.units
+        == @manifests.sum(manifest => supplied(manifest.pallets, line.town, line.essential))
+      and any town in request.towns { town.name == line.town and line.is_true_of(town) }
+  }
+}
+
+pub spec fn Supply.is_true_of(self, town: Town) -> Bool {
+  essential = town.essentials.get(@essential) else return false
+  daily_use = essential.daily_use_per_person.units * town.population
+  is_days_of(@days_before, essential.stock.units, daily_use)
+    and is_days_of(@days_after, essential.stock.units + @delivered.units, daily_use)
 }

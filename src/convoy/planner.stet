@@ -1,13 +1,13 @@
 // Makes a plan, by loading whatever's turn it is until nothing more fits.
 import ./consignment { Consignment }
 import ./loading { Loading, load_of }
-import ./needs { Need }
+import ./needs { Need, is_days_of }
 import ./outcome { Deferred, Manifest, Plan, Shortage, Supply, Turn }
 import ./priority { Queue }
 import ./reasons
 import ./repacking { Repacker }
 import ./request { Request }
-import ./rules { can_carry, has_whole_sets, is_among, times_listed }
+import ./rules { can_carry, has_whole_sets, is_among, supplied, times_listed }
 import ./stowing
 import ./validation { Problem }
 
@@ -16,6 +16,7 @@ pub fn plan(request: Request) -> Plan fails Problem {
   claim if succeeds { result.keeps_sets_whole(request) }
   claim if succeeds { result.lists_each_pallet_once(request) }
   claim if succeeds { result.defers_nothing_that_fits(request) }
+  claim if succeeds { result.shows_true_days(request) }
 
   validation.validate(request)
   var loading = Loading(request)
@@ -128,6 +129,16 @@ fn list_deferred(loading: Loading) -> List<Deferred> {
 
 // This counts what's on the manifests, so that the days can't disagree with them.
 fn supply_of(need: Need, manifests: [Manifest]) -> Supply {
+  claim result.town == need.town and result.essential == need.essential
+  claim result.delivered.units
+    == manifests.sum(manifest => supplied(manifest.pallets, need.town, need.essential))
+  claim is_days_of(result.days_before, need.stock.units, need.daily_use.units)
+  claim is_days_of(
+    result.days_after,
+    need.stock.units + result.delivered.units,
+    need.daily_use.units,
+  )
+
   delivered = manifests.sum(manifest => need.amount_in(manifest.pallets))
   Supply {
     town: need.town,

@@ -47,3 +47,12 @@ pub spec fn has_whole_sets(requested: [Pallet], pallets: [Pallet]) -> Bool {
       and every other in with_its_set(requested, pallet) { is_among(other, pallets) }
   }
 }
+
+// Returns how much of an essential these pallets bring to a town, in millionths.
+pub spec fn supplied(pallets: [Pallet], town: Text, essential: Text) -> Int {
+  pallets.sum(pallet => if pallet.town == town and pallet.supplies.get(essential) is some(amount) {
+    amount.units
+  } else {
+    0
+  })
+}
