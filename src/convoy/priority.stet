@@ -17,6 +17,16 @@ pub type Queue {
   is_passed_over: List<Bool>,
   kg_by_aid_group: Map<Text, Int> = Map(),
 }
+  claim every demand in @demands { demand.need.daily_use > 0 }
+
+// Says that some truck, as it's loaded now, could take waiting cargo that helps this demand.
+pub spec fn Demand.can_be_helped(self, loading: Loading) -> Bool {
+  any offer in @offers {
+    offer.item < loading.cargo.size
+      and loading.cargo[offer.item].truck is none
+      and any truck in 0..loading.holds.size { loading.could_take(offer.item, truck) }
+  }
+}
 
 pub fn Queue.new(loading: Loading) -> Queue {
   kg_per_space = average_kg_per_space(loading.request.trucks)
@@ -55,6 +65,22 @@ pub fn Queue.next(self, loading: Loading) -> Choice? {
   // It only gives up when no truck could take anything more.
   claim if result is none { loading.is_full() }
 
+  // No town waits behind one with more days left, or behind cargo that's not essential.
+  claim every demand in @demands {
+    if demand.can_be_helped(loading) {
+      result is some(choice)
+        and choice.need is some(need)
+        and need.lasts_no_longer_than(demand.need)
+    }
+  }
+
+  // What's chosen for a need is one of that need's offers.
+  claim if result is some(choice) and choice.need is some(need) {
+    any demand in @demands {
+      demand.need == need and any offer in demand.offers { offer.item == choice.item }
+    }
+  }
+
   if @most_urgent(loading) is some(at) {
     demand = @demands[at]
     return Choice { item: @best_offer(loading, demand.offers), need: demand.need }
@@ -71,8 +97,24 @@ pub fn Queue.next(self, loading: Loading) -> Choice? {
 
 // Returns the position of the most urgent demand that has an open offer.
 fn Queue.most_urgent(self, loading: Loading) -> Size? {
+  claim every demand in @demands {
+    if demand.can_be_helped(loading) {
+      result is some(at)
+        and at < @demands.size
+        and @demands[at].need.lasts_no_longer_than(demand.need)
+    }
+  }
+
   var best: Size? = none
   for at, demand in @demands {
+    invariant every earlier in @demands[..at] {
+      if earlier.can_be_helped(loading) {
+        best is some(other)
+          and other < at
+          and @demands[other].need.lasts_no_longer_than(earlier.need)
+      }
+    }
+
     if best is some(other) and not is_more_urgent(demand.need, @demands[other].need) { continue }
     if demand.offers.any(offer => @is_open(loading, offer.item)) { best = at }
   }
