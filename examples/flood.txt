@@ -29,9 +29,9 @@ Aid groups
 Deferred: 5 pallets
   Pallet  Town   Goods      Set  Aid group      Kg  Reason
   W5      Corve  water           Wellspring    950  no truck can reach the town
-  C1      Brill  chlorine        Wellspring    200  no room is left on the trucks that reach the town
-  T1      Arden  tents           Shelter Now   300  no room is left on the trucks that reach the town
-  T2      Arden  tents           Shelter Now   300  no room is left on the trucks that reach the town
+  C1      Brill  chlorine        Wellspring    200  no truck that reaches the town has enough room left
+  T1      Arden  tents           Shelter Now   300  no truck that reaches the town has enough room left
+  T2      Arden  tents           Shelter Now   300  no truck that reaches the town has enough room left
   G1      Brill  generator       Shelter Now  2800  too heavy or bulky for any truck that reaches the town, even an empty one
 
 Order of choice

@@ -7,7 +7,7 @@ pub table Reason    | explanation: Str {
   incompatible_set  | "its set has goods that can't share a truck"
   too_big           | "too heavy or bulky for any truck that reaches the town, even an empty one"
   incompatible_load | "the only trucks with room carry incompatible goods"
-  no_room           | "no room is left on the trucks that reach the town"
+  no_room           | "no truck that reaches the town has enough room left"
 }
 
 pub Reason is Json
