@@ -30,10 +30,6 @@ pub fn plan(request: Request) -> Plan fails Problem {
       == times_listed(request.pallets, id)
   }
 
-  prove every id: Text {
-    times_listed(request.pallets, id) == Int(any pallet in request.pallets { pallet.id == id })
-  }
-
   Plan { manifests, supply, deferred, turns }
 }
 

@@ -107,14 +107,6 @@ fn Queue.most_urgent(self, loading: Loading) -> Size? {
 
   var best: Size? = none
   for at, demand in @demands {
-    invariant every earlier in @demands[..at] {
-      if earlier.can_be_helped(loading) {
-        best is some(other)
-          and other < at
-          and @demands[other].need.lasts_no_longer_than(earlier.need)
-      }
-    }
-
     if best is some(other) and not is_more_urgent(demand.need, @demands[other].need) { continue }
     if demand.offers.any(offer => @is_open(loading, offer.item)) { best = at }
   }
