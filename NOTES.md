@@ -10,6 +10,9 @@ SPEC.md leaves these open. Each is followed by what the program does today.
 - **May one truck serve several towns?** Yes, any that it can reach. Routes and travel times aren't planned.
 - **What is an aid group's share?** Need comes first, and no group has a quota. Where need doesn't
   decide, the group with the least weight aboard goes next.
+- **Is it acceptable that the packing isn't always the best possible?** It's assumed so, since no method
+  is both exact and quick. In at least 5 of 40 random eight-truck requests, the search missed
+  an arrangement that had room for needier cargo. `max_steps` in src/convoy/repacking.stet trades time for this.
 
 ## Rules that must always hold
 1. No truck is over its weight limit or its pallet limit.
@@ -18,6 +21,28 @@ SPEC.md leaves these open. Each is followed by what the program does today.
 4. A dependent set travels whole, on one truck, or stays behind whole.
 5. Every requested pallet appears exactly once, on a manifest or deferred with a true reason, and
    nothing is deferred that a truck could still take.
-6. The town with the fewest days of an essential left is helped first, and what's loaded for it is
-   never given up for a town that's better off.
+6. The town with the fewest days of an essential left gets the first chance at the room that remains,
+   and what's loaded for it is never given up for another town.
 7. A town is never shown as having more days of supply than it will have.
+
+## Other rules
+- All essentials count alike: one day of water left is as urgent as one day of food. Days are compared exactly.
+- Of two equally short towns, the one with more people goes first, and then the town or essential listed first.
+- A need gets the pallet or set that adds the most for the room it takes. Its room is its weight, or the
+  convoy's average weight for its pallet spaces if that's more. A tie goes to the aid group with the least
+  weight aboard, and then to the one listed first. A set from several groups counts as the least served one's.
+- A town whose cargo doesn't fit holds up nobody: its smaller cargo is tried, and then the next town's.
+- There's no target number of days. Cargo that adds no days, such as tents, only gets the room that's left
+  after all essentials, with the aid groups taking turns by least weight aboard.
+- A town with no people, or no use for an essential, has no days for it, and cargo for that adds none.
+- What a pallet or a set supplies counts in full and at once, so enter a pump as the water it's expected to give.
+- Cargo goes on a truck that already stops at its town if there's one with room. Making room may add stops.
+- Incompatibility works both ways, and goes by a pallet's `goods`, not by what it `supplies`.
+- The reason given is the first that applies of `unreachable`, `incompatible_set`, `too_big`,
+  `incompatible_load` and `no_room`. All of a set's pallets get the set's reason.
+- Names are matched exactly, with their case. A request is refused at its first mistake: an unknown field, a
+  blank or repeated name, a town, goods or essential that isn't listed, a pallet of 0 kg, a negative amount,
+  goods incompatible with themselves, a set for two towns, or a set of one, which is likely a misspelling.
+- Weights, pallet limits and populations have to fit in 32 bits. A town's daily use, and its stock and days if
+  all that's requested arrived, have to fit in 64 bits, which allows about nine trillion units.
+- The same request always gets the same plan.
