@@ -2,14 +2,21 @@
 // none of the planning code. It tries every arrangement of the cargo, so it only suits small
 // convoys.
 import random
-import ./convoy { Amount, Essential, Pallet, Plan, Reason, Request, Town, Truck }
+import ./convoy { Amount, Essential, Kilograms, Pallet, Plan, Reason, Request, Town, Truck }
+import ./samples
 
 const town_names: List<Text> = ["Arden", "Brill", "Corve"]
 const essential_names: List<Text> = ["water", "food"]
 const goods_names: List<Text> = ["water", "food", "fuel", "chlorine"]
 
+// The weights that a request's pallets are drawn from, and the step between its trucks' limits.
+data Scale { pallet_kg: List<Kilograms>, truck_step_kg: Int }
+
+const alike = Scale { pallet_kg: [100, 200, 300], truck_step_kg: 100 }
+const mixed = Scale { pallet_kg: [1, 10, 35, 240, 735, 975], truck_step_kg: 250 }
+
 // Draws from few values, so that ties, exact fits and clashes are common.
-fn random_request(seed: Int, truck_count: Int) -> Request {
+fn random_request(seed: Int, truck_count: Int, scale: Scale) -> Request {
   var rng = random.new(seed), towns = List<Town>(), trucks = List<Truck>(), pallets = List<Pallet>()
   for name in town_names {
     var essentials = Map<Text, Essential>()
@@ -27,7 +34,7 @@ fn random_request(seed: Int, truck_count: Int) -> Request {
     reaches = town_names.filter(_ => rng.chance(0.75)).map(name => convoy.Name(name))
     trucks.push(Truck {
       name: "T{at}",
-      max_kg: u32(100 * rng.below(10)),
+      max_kg: u32(scale.truck_step_kg * rng.below(10)),
       max_pallets: u32(1 + rng.below(4)),
       reaches,
     })
@@ -47,7 +54,7 @@ fn random_request(seed: Int, truck_count: Int) -> Request {
         town,
         aid_group: "G{rng.below(2)}",
         goods: goods_names[rng.below(4)],
-        kg: u32(100 + 100 * rng.below(3)),
+        kg: scale.pallet_kg[rng.below(scale.pallet_kg.size)],
         supplies,
         set: if size > 1 { "S{number}" } else { none },
       })
@@ -211,12 +218,12 @@ fn is_rounded_down(shown: convoy.Days?, exact: F64?) -> Bool {
 }
 
 test "every plan keeps the rules" (seed: Int) {
-  request = random_request(seed, 1 + seed.floor_mod(4))
+  request = random_request(seed, 1 + seed.floor_mod(4), each(alike, mixed))
   expect_rules_kept(request, convoy.plan(request))
 }
 
 test "one truck is loaded exactly as the model does it" (seed: Int) {
-  request = random_request(seed, 1)
+  request = random_request(seed, 1, each(alike, mixed))
   expect convoy.plan(request).turns.map(turn => turn.pallet_ids) == model_turns(request)
 }
 
@@ -224,9 +231,18 @@ test "one truck is loaded exactly as the model does it" (seed: Int) {
 // misses none in ordinary small cases.
 test "small convoys leave nothing behind that any arrangement had room for" {
   set_time_limit(120s)
+  scale = each(alike, mixed)
   for seed in 0..300 {
-    request = random_request(seed, 2 + seed % 2)
+    request = random_request(seed, 2 + seed % 2, scale)
     expect (seed, convoy.plan(request).turns.map(turn => turn.pallet_ids))
       == (seed, model_turns(request))
   }
+}
+
+test "two trucks and three pallets miss no room, however light or heavy each pallet is" {
+  set_time_limit(120s)
+  trucks = ["T1", "T2"].map(name => samples.truck(name, each(1000, 3000), each(1, 3)))
+  pallets = ["A", "B", "C"].map(id => samples.water(id, kg: each(1, 35, 735, 975)))
+  request = samples.request_for(trucks, pallets)
+  expect convoy.plan(request).turns.map(turn => turn.pallet_ids) == model_turns(request)
 }

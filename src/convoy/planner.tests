@@ -1,5 +1,5 @@
 import ./reasons { Reason }
-import ./request { Pallet, Truck }
+import ./request { Amount, Essential, Kilograms, Pallet, Town, Truck }
 import ./samples { ids, in_set, pallet, request_for, truck, water }
 
 fn deferred_for(trucks: [Truck], pallets: [Pallet]) -> List<(Text, Reason)> {
@@ -28,6 +28,43 @@ test "a set that doesn't fit stays behind whole, and smaller cargo takes the roo
   well = [in_set("well", pallet("P", "pump")), in_set("well", pallet("H", "hoses"))]
   expect deferred_for([truck("T", 900, 2)], [water("W")] + well + [pallet("X", "tents")])
     == [("P", :no_room), ("H", :no_room)]
+}
+
+fn essentials(listed: [(Text, Amount, Amount)]) -> Map<Text, Essential> {
+  Map.of(
+    listed,
+    ((name, stock, daily_use_per_person)) => (name, Essential { stock, daily_use_per_person }),
+  )
+}
+
+fn by_weight(id: Str, essential: Str, kg: Kilograms, to: Str) -> Pallet {
+  Pallet {
+    ..pallet(id, essential, kg, to),
+    supplies: Map.of_pairs([(Text(essential), Amount(Int(kg)))]),
+  }
+}
+
+test "two heavy pallets trade trucks to make room for a very light one" {
+  result = plan(Request {
+    goods: ["medicine", "water", "food"],
+    towns: [
+      Town { name: "Arden", population: 100, essentials: essentials([("medicine", 20, 0.1)]) },
+      Town {
+        name: "Brill",
+        population: 400,
+        essentials: essentials([("water", 0, 3), ("food", 300, 0.5)]),
+      },
+    ],
+    trucks: [truck("Van", 1000, 3), truck("Flatbed", 3000, 1)],
+    pallets: [
+      by_weight("M", "medicine", 35, "Arden"),
+      by_weight("W", "water", 975, "Brill"),
+      by_weight("F", "food", 735, "Brill"),
+    ],
+  })
+
+  expect result.manifests.map(manifest => ids(manifest.pallets)) == ["M F", "W"]
+  expect result.deferred.is_empty()
 }
 
 test "a set isn't spread over two trucks" {

@@ -46,8 +46,8 @@ pub fn Repacker.new(loading: Loading) -> Repacker {
 type Bay { aboard: List<Size>, spare_kg: Int, spare_pallets: Int }
 
 // `homeless` are the pieces that still need a truck, and `grip` is the cost of pushing each piece
-// off.
-type Search { bays: List<Bay>, homeless: List<Size>, grip: List<Int>, rng: Rng }
+// off. It starts as the piece's weight, and grows by `grip_step` each time that the piece is stuck.
+type Search { bays: List<Bay>, homeless: List<Size>, grip: List<Int>, grip_step: Int, rng: Rng }
 
 // A way to put a piece on a truck, by first taking `ejected` off it.
 type Way { truck: Size, ejected: List<Size>, cost: Int }
@@ -62,11 +62,17 @@ pub fn Repacker.arrange_with(self, loading: Loading, item: Size) -> List<List<Si
 
   if @is_hopeless(bays, @pieces[item]) { return none }
 
+  // Every piece gains grip at the same rate. If each gained its own weight, a very light one would
+  // always be the cheapest to push off, and two heavy ones would never trade trucks.
+  in_play = bays.flat_map(bay => bay.aboard) + [item]
+  heaviest_kg = in_play.map(other => @pieces[other].kg).max() else panic("the item is in play")
+
   // The seed is fixed, so the same request always gets the same plan.
   var search = Search {
     bays,
     homeless: [item],
     grip: @pieces.map(piece => piece.kg),
+    grip_step: heaviest_kg,
     rng: random.new(item),
   }
 
@@ -97,7 +103,7 @@ fn Search.place(edit self, repacker: Repacker, item: Size) {
   }
 
   way = best else panic("cargo that was aboard, or isn't hopeless, has a carrier")
-  if not way.ejected.is_empty() { @grip[item] += piece.kg }
+  if not way.ejected.is_empty() { @grip[item] += @grip_step }
 
   edit bay = @bays[way.truck]
   bay.aboard.retain(other => not way.ejected.has(other))
