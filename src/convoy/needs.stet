@@ -1,6 +1,6 @@
 // How long each town's essentials will last.
 import ./request { Amount, Pallet, Request }
-import ./rules { supplied }
+import ./rules { essentials_of, supplied }
 
 pub type Days = Decimal(2)
 
@@ -19,6 +19,7 @@ pub spec fn Need.lasts_no_longer_than(self, other: Need) -> Bool {
 
 // Lists every essential of every town, in the request's order. The request has to be valid.
 pub fn list(request: Request) -> List<Need> {
+  claim result.map(need => (need.town, need.essential)) == essentials_of(request.towns)
   claim every need in result {
     any town in request.towns {
       town.name == need.town

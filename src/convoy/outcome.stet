@@ -3,7 +3,9 @@ import json { Json }
 import ./needs { Days, is_days_of }
 import ./reasons { Reason }
 import ./request { Amount, Pallet, Request, Town, Truck }
-import ./rules { can_carry, has_whole_sets, supplied, times_listed, with_its_set }
+import ./rules {
+  can_carry, essentials_of, has_whole_sets, is_among, supplied, times_listed, with_its_set,
+}
 
 pub data Plan {
   manifests: List<Manifest>,  // One for each truck, in the request's order.
@@ -44,13 +46,19 @@ pub spec fn Plan.keeps_sets_whole(self, request: Request) -> Bool {
   every manifest in @manifests { has_whole_sets(request.pallets, manifest.pallets) }
 }
 
-// Says that each requested pallet is listed once, and that no other is listed.
+// Says that each requested pallet is listed once, just as it was entered, and that no other is.
 pub spec fn Plan.lists_each_pallet_once(self, request: Request) -> Bool {
-  every id: Text {
+  is_each_id_listed_once = every id: Text {
     @manifests.sum(manifest => times_listed(manifest.pallets, id))
         + @deferred.sum(left => Int(left.pallet.id == id))
       == Int(any pallet in request.pallets { pallet.id == id })
   }
+
+  is_each_id_listed_once
+    and every manifest in @manifests {
+      every pallet in manifest.pallets { is_among(pallet, request.pallets) }
+    }
+    and every left in @deferred { is_among(left.pallet, request.pallets) }
 }
 
 // Says that no truck could add a deferred pallet, along with its set, to its manifest.
@@ -66,13 +74,15 @@ pub spec fn Plan.defers_nothing_that_fits(self, request: Request) -> Bool {
   }
 }
 
-// Says that the days shown follow from the town's own figures and from what the manifests bring it.
+// Says that each essential of each town has a line, whose days follow from the town's own figures
+// and from what the manifests bring it.
 pub spec fn Plan.shows_true_days(self, request: Request) -> Bool {
-  every line in @supply {
-    line.delivered.units
-        == @manifests.sum(manifest => supplied(manifest.pallets, line.town, line.essential))
-      and any town in request.towns { town.name == line.town and line.is_true_of(town) }
-  }
+  @supply.map(line => (line.town, line.essential)) == essentials_of(request.towns)
+    and every line in @supply {
+      line.delivered.units
+          == @manifests.sum(manifest => supplied(manifest.pallets, line.town, line.essential))
+        and any town in request.towns { town.name == line.town and line.is_true_of(town) }
+    }
 }
 
 pub spec fn Supply.is_true_of(self, town: Town) -> Bool {

@@ -1,6 +1,6 @@
 // The words in which the library's promises are stated. Only claims use these, and the planning
 // code works each of them out for itself.
-import ./request { Pallet, Request, Truck }
+import ./request { Pallet, Request, Town, Truck }
 
 pub spec fn is_within_limits(truck: Truck, pallets: [Pallet]) -> Bool {
   pallets.sum(pallet => pallet.kg) <= truck.max_kg and pallets.size <= truck.max_pallets
@@ -55,4 +55,9 @@ pub spec fn supplied(pallets: [Pallet], town: Text, essential: Text) -> Int {
   } else {
     0
   })
+}
+
+// Names each essential of each town, in order.
+pub spec fn essentials_of(towns: [Town]) -> [(Text, Text)] {
+  towns.flat_map(town => town.essentials.keys().map(essential => (Text(town.name), essential)))
 }
