@@ -34,6 +34,7 @@ pub type Shortage = outcome.Shortage
 
 // Decides what goes on each truck. It only fails if the request has a mistake in it.
 pub fn plan(wanted: Request) -> Plan fails Problem {
+  claim succeeds == validation.is_valid(wanted)
   claim if succeeds { result.has_safe_trucks(wanted) }
   claim if succeeds { result.keeps_sets_whole(wanted) }
   claim if succeeds { result.lists_each_pallet_once(wanted) }

@@ -12,6 +12,7 @@ import ./stowing
 import ./validation { Problem }
 
 pub fn plan(request: Request) -> Plan fails Problem {
+  claim succeeds == validation.is_valid(request)
   claim if succeeds { result.has_safe_trucks(request) }
   claim if succeeds { result.keeps_sets_whole(request) }
   claim if succeeds { result.lists_each_pallet_once(request) }

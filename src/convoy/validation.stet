@@ -1,7 +1,7 @@
 // Refuses a request whose parts don't agree. Most of these are typing mistakes that would otherwise
 // give a plan that looks right, with a set split or a town passed over.
 import ./request { Essential, Pallet, Request, Town }
-import ./rules { times_listed }
+import ./rules { supplied, times_listed }
 
 pub type Problem =
   | repeated(kind: Text, name: Text)
@@ -29,7 +29,67 @@ pub Problem is Shown {
   }
 }
 
+// Says that the request has none of the mistakes that NOTES.md lists.
+pub spec fn is_valid(request: Request) -> Bool {
+  has_distinct_names(request)
+    and names_only_what_is_listed(request)
+    and has_proper_sets(request.pallets)
+    and every town in request.towns {
+      every name, essential in town.essentials {
+        has_small_figures(town, name, essential, request.pallets)
+      }
+    }
+}
+
+spec fn has_distinct_names(request: Request) -> Bool {
+  request.goods.all_distinct(name => name)
+    and request.towns.all_distinct(town => town.name)
+    and request.trucks.all_distinct(truck => truck.name)
+    and request.pallets.all_distinct(pallet => pallet.id)
+}
+
+spec fn names_only_what_is_listed(request: Request) -> Bool {
+  request.incompatible.all(
+    ((first, second)) => request.goods.has(first) and request.goods.has(second) and first != second
+  )
+    and every truck in request.trucks {
+      every name in truck.reaches {
+        any town in request.towns { town.name == name }
+      }
+    }
+    and every pallet in request.pallets {
+      request.goods.has(pallet.goods) and has_destination(pallet, request.towns)
+    }
+}
+
+spec fn has_destination(pallet: Pallet, towns: [Town]) -> Bool {
+  any town in towns {
+    town.name == pallet.town
+      and every essential, _ in pallet.supplies { town.essentials.has(essential) }
+  }
+}
+
+// Says that each set has several pallets, all for one town.
+spec fn has_proper_sets(pallets: [Pallet]) -> Bool {
+  every pallet in pallets {
+    if pallet.set is not none {
+      pallets.count(other => other.set == pallet.set) > 1 and every other in pallets {
+        if other.set == pallet.set { other.town == pallet.town }
+      }
+    }
+  }
+}
+
+spec fn has_small_figures(town: Town, name: Text, essential: Essential, pallets: [Pallet]) -> Bool {
+  daily_use = essential.daily_use_per_person.units * town.population
+  stock = essential.stock.units + supplied(pallets, town.name, name)
+  daily_use <= Int.max_value()
+    and stock <= Int.max_value()
+    and (daily_use == 0 or 100 * stock / daily_use <= Int.max_value())
+}
+
 pub fn validate(request: Request) fails Problem {
+  claim succeeds == is_valid(request)
   claim if succeeds {
     every pallet in request.pallets { times_listed(request.pallets, pallet.id) == 1 }
   }
@@ -67,6 +127,11 @@ pub fn validate(request: Request) fails Problem {
 }
 
 fn distinct_names(kind: Str, names: [Text]) -> Set<Text> fails Problem {
+  claim succeeds == names.all_distinct(name => name)
+  claim if succeeds {
+    every name: Text { result.has(name) == names.has(name) }
+  }
+
   claim if succeeds {
     every name in names { names.count_of(name) == 1 }
   }
@@ -80,6 +145,8 @@ fn distinct_names(kind: Str, names: [Text]) -> Set<Text> fails Problem {
 }
 
 fn validate_destination(pallet: Pallet, towns: [Town]) fails Problem {
+  claim if towns.all_distinct(town => town.name) { succeeds == has_destination(pallet, towns) }
+
   town = towns.first_where(each_town => each_town.name == pallet.town)
     else fail :unknown_town("pallet '{pallet.id}'", pallet.town)
   for essential, _ in pallet.supplies {
@@ -90,6 +157,8 @@ fn validate_destination(pallet: Pallet, towns: [Town]) fails Problem {
 }
 
 fn validate_sets(pallets: [Pallet]) fails Problem {
+  claim succeeds == has_proper_sets(pallets)
+
   for name, members in pallets.group_by(pallet => pallet.set) {
     set = name else continue
     if members.size == 1 { fail :set_of_one(set) }
@@ -100,6 +169,8 @@ fn validate_sets(pallets: [Pallet]) fails Problem {
 // Says whether the town's daily use, its stock and its days of supply (in hundredths) each fit in
 // 64 bits, even if all that's requested for it arrives.
 fn is_computable(town: Town, name: Str, essential: Essential, pallets: [Pallet]) -> Bool {
+  claim result == has_small_figures(town, name, essential, pallets)
+
   daily_use = essential.daily_use_per_person.units.checked_mul(town.population) else return false
   var stock = essential.stock.units
   for pallet in pallets {
