@@ -39,6 +39,7 @@ pub fn plan(wanted: Request) -> Plan fails Problem {
   claim if succeeds { result.keeps_sets_whole(wanted) }
   claim if succeeds { result.lists_each_pallet_once(wanted) }
   claim if succeeds { result.defers_nothing_that_fits(wanted) }
+  claim if succeeds { result.gives_true_reasons(wanted) }
   claim if succeeds { result.shows_true_days(wanted) }
 
   planner.plan(wanted)

@@ -97,6 +97,11 @@ pub spec fn load_of(cargo: [Cargo], truck: Int) -> [Pallet] {
   if last.truck == truck { earlier + last.consignment.pallets } else { earlier }
 }
 
+// Returns what's on each truck.
+pub spec fn Loading.loads(self) -> [[Pallet]] {
+  range_list(0, @holds.size).map(truck => load_of(@cargo, truck))
+}
+
 // Says that the truck's rules allow it to take this consignment as well.
 pub spec fn Loading.could_take(self, item: Int, truck: Int) -> Bool {
   0 <= item < @cargo.size

@@ -74,6 +74,14 @@ pub spec fn Plan.defers_nothing_that_fits(self, request: Request) -> Bool {
   }
 }
 
+// Says that each deferred pallet has the first reason that's true of it and its set.
+pub spec fn Plan.gives_true_reasons(self, request: Request) -> Bool {
+  loads = @manifests.map(manifest => manifest.pallets)
+  every left in @deferred {
+    left.reason.is_true_of(with_its_set(request.pallets, left.pallet), request, loads)
+  }
+}
+
 // Says that each essential of each town has a line, whose days follow from the town's own figures
 // and from what the manifests bring it.
 pub spec fn Plan.shows_true_days(self, request: Request) -> Bool {

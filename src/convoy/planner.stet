@@ -17,6 +17,7 @@ pub fn plan(request: Request) -> Plan fails Problem {
   claim if succeeds { result.keeps_sets_whole(request) }
   claim if succeeds { result.lists_each_pallet_once(request) }
   claim if succeeds { result.defers_nothing_that_fits(request) }
+  claim if succeeds { result.gives_true_reasons(request) }
   claim if succeeds { result.shows_true_days(request) }
 
   validation.validate(request)
@@ -101,7 +102,9 @@ fn list_manifests(loading: Loading) -> List<Manifest> {
 fn list_deferred(loading: Loading) -> List<Deferred> {
   claim every left in result {
     any cargo in loading.cargo {
-      cargo.truck is none and is_among(left.pallet, cargo.consignment.pallets)
+      cargo.truck is none
+        and is_among(left.pallet, cargo.consignment.pallets)
+        and left.reason.is_true_of(cargo.consignment.pallets, loading.request, loading.loads())
     }
   }
 

@@ -1,6 +1,8 @@
 // Why a consignment stays behind.
 import json { Json }
 import ./loading { Loading }
+import ./request { Pallet, Request }
+import ./rules { can_carry, has_no_marked_pair, is_within_limits, reaches_all }
 
 pub table Reason    | explanation: Str {
   unreachable       | "no truck can reach the town"
@@ -12,15 +14,54 @@ pub table Reason    | explanation: Str {
 
 pub Reason is Json
 
+// Says that this is why the pallets stay behind, and that no reason above it in the table is.
+// `loads` has what's on each of the request's trucks.
+pub spec fn Reason.is_true_of(
+  self,
+  pallets: [Pallet],
+  request: Request,
+  loads: [[Pallet]],
+) -> Bool {
+  is_reached = any truck in request.trucks { reaches_all(truck, pallets) }
+  is_compatible = has_no_marked_pair(request, pallets, pallets)
+  fits_when_empty = any truck in request.trucks { can_carry(request, truck, pallets) }
+  has_room = any at, truck in request.trucks {
+    at < loads.size and reaches_all(truck, pallets) and is_within_limits(truck, loads[at] + pallets)
+  }
+
+  match self {
+    :unreachable => not is_reached
+    :incompatible_set => is_reached and not is_compatible
+    :too_big => is_reached and is_compatible and not fits_when_empty
+    // Since nothing that fits is deferred, a truck that has room must have incompatible goods.
+    :incompatible_load => fits_when_empty and has_room
+    :no_room => fits_when_empty and not has_room
+  }
+}
+
 // Returns the first reason that applies to a consignment that fits on no truck. The ones that no
 // other choice of cargo would have changed come first.
 pub fn reason_for(loading: Loading, item: Size) -> Reason {
+  require item < loading.cargo.size
+  claim result.is_true_of(loading.cargo[item].consignment.pallets, loading.request, loading.loads())
+
   var reaching = List<Size>()
   for truck in 0..loading.holds.size {
     if loading.reaches(item, truck) { reaching.push(truck) }
   }
 
+  spec pallets = loading.cargo[item].consignment.pallets
+  prove every at, truck in loading.request.trucks {
+    reaching.has(at) == reaches_all(truck, pallets)
+  }
+
+  prove every at, truck in loading.request.trucks {
+    loading.has_room(item, at) == is_within_limits(truck, loading.loads()[at] + pallets)
+  }
+
   if reaching.is_empty() { return :unreachable }
+  prove reaching[0] < loading.holds.size
+    and reaches_all(loading.request.trucks[reaching[0]], pallets)
   if loading.clash(item, item) { return :incompatible_set }
   if not reaching.any(truck => loading.is_big_enough(item, truck)) { return :too_big }
   if reaching.any(truck => loading.has_room(item, truck)) { :incompatible_load } else { :no_room }
