@@ -97,6 +97,45 @@ pub spec fn load_of(cargo: [Cargo], truck: Int) -> [Pallet] {
   if last.truck == truck { earlier + last.consignment.pallets } else { earlier }
 }
 
+pub spec fn Loading.is_aboard(self, item: Int) -> Bool {
+  0 <= item < @cargo.size and @cargo[item].truck is not none
+}
+
+// Says that the two have the same request and consignments, wherever those are stowed.
+pub spec fn Loading.has_same_cargo(self, other: Loading) -> Bool {
+  identical(@request, other.request)
+    and @cargo.size == other.cargo.size
+    and every item, each_one in @cargo {
+      identical(each_one.consignment, other.cargo[item].consignment)
+    }
+}
+
+pub spec fn Loading.times_aboard(self, id: Text) -> Int {
+  @cargo.sum(each_one => if each_one.truck is none {
+    0
+  } else {
+    times_listed(each_one.consignment.pallets, id)
+  })
+}
+
+// Says that all that was aboard still is, though perhaps on another truck, and that only `item` is
+// new.
+pub spec fn Loading.has_gained(self, item: Int, before: Loading) -> Bool {
+  @has_same_cargo(before)
+    and not before.is_aboard(item)
+    and @is_aboard(item)
+    and every other in 0..@cargo.size {
+      other == item or @is_aboard(other) == before.is_aboard(other)
+    }
+}
+
+// A sum changes by one term if just one item does, as far as `f` can tell.
+pub proof fn sum_changes_at(before: [Cargo], after: [Cargo], item: Int, f: fn(Cargo) -> Int) {
+  require before.size == after.size, 0 <= item < after.size
+  require every other in 0..after.size { other == item or f(before[other]) == f(after[other]) }
+  claim after.sum(f) == before.sum(f) - f(before[item]) + f(after[item])
+}
+
 // Returns what's on each truck.
 pub spec fn Loading.loads(self) -> [[Pallet]] {
   range_list(0, @holds.size).map(truck => load_of(@cargo, truck))

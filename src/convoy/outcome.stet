@@ -61,6 +61,17 @@ pub spec fn Plan.lists_each_pallet_once(self, request: Request) -> Bool {
     and every left in @deferred { is_among(left.pallet, request.pallets) }
 }
 
+// Says that a pallet is on a manifest just if it was chosen in a turn, so none is given up later.
+pub spec fn Plan.carries_what_was_chosen(self) -> Bool {
+  every id: Text {
+    times_chosen(@turns, id) == @manifests.sum(manifest => times_listed(manifest.pallets, id))
+  }
+}
+
+pub spec fn times_chosen(turns: [Turn], id: Text) -> Int {
+  turns.sum(turn => turn.pallet_ids.count_of(id))
+}
+
 // Says that no truck could add a deferred pallet, along with its set, to its manifest.
 pub spec fn Plan.defers_nothing_that_fits(self, request: Request) -> Bool {
   every left in @deferred {

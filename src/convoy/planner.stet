@@ -1,8 +1,8 @@
 // Makes a plan, by loading whatever's turn it is until nothing more fits.
 import ./consignment { Consignment }
-import ./loading { Loading, load_of }
+import ./loading { Loading, load_of, sum_changes_at }
 import ./needs { Need, is_days_of }
-import ./outcome { Deferred, Manifest, Plan, Shortage, Supply, Turn }
+import ./outcome { Deferred, Manifest, Plan, Shortage, Supply, Turn, times_chosen }
 import ./priority { Queue }
 import ./reasons
 import ./repacking { Repacker }
@@ -16,6 +16,7 @@ pub fn plan(request: Request) -> Plan fails Problem {
   claim if succeeds { result.has_safe_trucks(request) }
   claim if succeeds { result.keeps_sets_whole(request) }
   claim if succeeds { result.lists_each_pallet_once(request) }
+  claim if succeeds { result.carries_what_was_chosen() }
   claim if succeeds { result.defers_nothing_that_fits(request) }
   claim if succeeds { result.gives_true_reasons(request) }
   claim if succeeds { result.shows_true_days(request) }
@@ -38,12 +39,35 @@ pub fn plan(request: Request) -> Plan fails Problem {
 fn fill(edit loading: Loading) -> List<Turn> {
   claim identical(loading.request, old loading.request)
   claim loading.is_full()
+  claim every id: Text {
+    loading.times_aboard(id) == (old loading).times_aboard(id) + times_chosen(result, id)
+  }
 
   repacker = Repacker(loading)
   var queue = Queue(loading), turns = List<Turn>()
   while queue.next(loading) is some(choice) {
+    invariant every id: Text {
+      loading.times_aboard(id) == (old loading).times_aboard(id) + times_chosen(turns, id)
+    }
+
+    spec before = loading
     if stowing.stow(edit loading, repacker, choice.item) {
       loaded = loading.cargo[choice.item].consignment
+      prove every id: Text {
+        loading.times_aboard(id) == before.times_aboard(id) + times_listed(loaded.pallets, id)
+      } by {
+        sum_changes_at(
+          before.cargo,
+          loading.cargo,
+          choice.item,
+          each_one => if each_one.truck is none {
+            0
+          } else {
+            times_listed(each_one.consignment.pallets, id)
+          },
+        )
+      }
+
       queue.record_loaded(loaded)
       turns.push(turn_for(loaded, choice.need))
     } else {
@@ -55,6 +79,10 @@ fn fill(edit loading: Loading) -> List<Turn> {
 }
 
 fn turn_for(loaded: Consignment, chosen_for: Need?) -> Turn {
+  claim every id: Text {
+    result.pallet_ids.count_of(id) == times_listed(loaded.pallets, id)
+  }
+
   shortage = chosen_for.map(need => Shortage {
     essential: need.essential,
     days_left: need.days_left() else panic("only an essential that's used gets a turn"),
@@ -74,12 +102,7 @@ fn list_manifests(loading: Loading) -> List<Manifest> {
   }
 
   claim every id: Text {
-    result.sum(manifest => times_listed(manifest.pallets, id))
-      == loading.cargo.sum(cargo => if cargo.truck is none {
-        0
-      } else {
-        times_listed(cargo.consignment.pallets, id)
-      })
+    result.sum(manifest => times_listed(manifest.pallets, id)) == loading.times_aboard(id)
   }
 
   var manifests = List<Manifest>()

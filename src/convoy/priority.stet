@@ -65,6 +65,10 @@ pub fn Queue.next(self, loading: Loading) -> Choice? {
   // It only gives up when no truck could take anything more.
   claim if result is none { loading.is_full() }
 
+  claim if result is some(choice) {
+    choice.item < loading.cargo.size and not loading.is_aboard(choice.item)
+  }
+
   // No town waits behind one with more days left, or behind cargo that's not essential.
   claim every demand in @demands {
     if demand.can_be_helped(loading) {

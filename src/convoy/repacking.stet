@@ -49,11 +49,22 @@ type Bay { aboard: List<Size>, spare_kg: Int, spare_pallets: Int }
 // off. It starts as the piece's weight, and grows by `grip_step` each time that the piece is stuck.
 type Search { bays: List<Bay>, homeless: List<Size>, grip: List<Int>, grip_step: Int, rng: Rng }
 
+// Says that the piece is on a truck, or is looking for one.
+spec fn Search.has(self, item: Size) -> Bool {
+  @homeless.has(item) or any bay in @bays { bay.aboard.has(item) }
+}
+
 // A way to put a piece on a truck, by first taking `ejected` off it.
 type Way { truck: Size, ejected: List<Size>, cost: Int }
 
 // Returns each truck's cargo in an arrangement that has all that's loaded, and `item` too.
 pub fn Repacker.arrange_with(self, loading: Loading, item: Size) -> List<List<Size>>? {
+  claim if result is some(arrangement) {
+    every other: Size {
+      (any items in arrangement { items.has(other) }) == (other == item or loading.is_aboard(other))
+    }
+  }
+
   bays = List.filled_by(loading.holds.size, truck => Bay {
     aboard: loading.holds[truck].aboard,
     spare_kg: loading.spare_kg(truck),
@@ -77,6 +88,10 @@ pub fn Repacker.arrange_with(self, loading: Loading, item: Size) -> List<List<Si
   }
 
   for _ in 0..max_steps {
+    invariant every other: Size {
+      search.has(other) == (other == item or loading.is_aboard(other))
+    }
+
     next = search.homeless.pop() else break
     search.place(self, next)
   }
@@ -93,9 +108,16 @@ fn Repacker.is_hopeless(self, bays: [Bay], piece: Piece) -> Bool {
 
 // Puts a piece on the truck where that costs least, and makes what it pushes off homeless.
 fn Search.place(edit self, repacker: Repacker, item: Size) {
+  claim every other: Size { @has(other) == (other == item or (old self).has(other)) }
+
   piece = repacker.pieces[item]
   var best: Way? = none
   for truck in piece.carriers {
+    invariant identical(@bays, old @bays) and identical(@homeless, old @homeless)
+    invariant if best is some(way) {
+      way.truck < @bays.size and every other in way.ejected { @bays[way.truck].aboard.has(other) }
+    }
+
     ejected = @choose_ejected(repacker, piece, truck)
     cost = blur(edit @rng, 1 + ejected.sum(other => @grip[other]))
     if best is some(other) and other.cost <= cost { continue }
@@ -107,7 +129,9 @@ fn Search.place(edit self, repacker: Repacker, item: Size) {
 
   edit bay = @bays[way.truck]
   bay.aboard.retain(other => not way.ejected.has(other))
-  for other in way.ejected {
+  for at, other in way.ejected {
+    invariant identical(@homeless, old @homeless + way.ejected[..at])
+
     bay.spare_kg += repacker.pieces[other].kg
     bay.spare_pallets += repacker.pieces[other].pallet_count
     @homeless.push(other)
@@ -121,6 +145,9 @@ fn Search.place(edit self, repacker: Repacker, item: Size) {
 // Chooses what to take off a truck so that the piece fits: all that's incompatible with it, and
 // then the cheapest of the rest, one at a time.
 fn Search.choose_ejected(edit self, repacker: Repacker, piece: Piece, truck: Size) -> List<Size> {
+  claim identical(@bays, old @bays) and identical(@homeless, old @homeless)
+  claim every other in result { @bays[truck].aboard.has(other) }
+
   bay = @bays[truck]
   pieces = repacker.pieces
   var ejected = bay.aboard.filter(other => repacker.clashes[piece.kind][pieces[other].kind])
