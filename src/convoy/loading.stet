@@ -3,7 +3,8 @@
 import ./consignment { Consignment }
 import ./request { Pallet, Request }
 import ./rules {
-  can_carry, has_no_marked_pair, has_whole_sets, is_among, reaches_all, times_listed, with_its_set,
+  can_carry, has_no_marked_pair, has_whole_sets, is_among, reaches_all, supplied, times_listed,
+  with_its_set,
 }
 
 // `truck` is a position in the request's trucks, or none while the consignment waits.
@@ -118,6 +119,15 @@ pub spec fn Loading.times_aboard(self, id: Text) -> Int {
   })
 }
 
+// Returns how much of an essential the cargo that's aboard brings to a town, in millionths.
+pub spec fn Loading.delivered(self, town: Text, essential: Text) -> Int {
+  @cargo.sum(each_one => if each_one.truck is none {
+    0
+  } else {
+    supplied(each_one.consignment.pallets, town, essential)
+  })
+}
+
 // Says that all that was aboard still is, though perhaps on another truck, and that only `item` is
 // new.
 pub spec fn Loading.has_gained(self, item: Int, before: Loading) -> Bool {
@@ -129,8 +139,36 @@ pub spec fn Loading.has_gained(self, item: Int, before: Loading) -> Bool {
     }
 }
 
+// Moving cargo between trucks changes no total, so only the new consignment does.
+pub proof fn totals_grow(before: Loading, after: Loading, item: Int) {
+  require after.has_gained(item, before)
+
+  spec added = after.cargo[item].consignment.pallets
+
+  claim every id: Text {
+    after.times_aboard(id) == before.times_aboard(id) + times_listed(added, id)
+  } by {
+    sum_changes_at(before.cargo, after.cargo, item, each_one => if each_one.truck is none {
+      0
+    } else {
+      times_listed(each_one.consignment.pallets, id)
+    })
+  }
+
+  claim every town: Text, essential: Text {
+    after.delivered(town, essential)
+      == before.delivered(town, essential) + supplied(added, town, essential)
+  } by {
+    sum_changes_at(before.cargo, after.cargo, item, each_one => if each_one.truck is none {
+      0
+    } else {
+      supplied(each_one.consignment.pallets, town, essential)
+    })
+  }
+}
+
 // A sum changes by one term if just one item does, as far as `f` can tell.
-pub proof fn sum_changes_at(before: [Cargo], after: [Cargo], item: Int, f: fn(Cargo) -> Int) {
+proof fn sum_changes_at(before: [Cargo], after: [Cargo], item: Int, f: fn(Cargo) -> Int) {
   require before.size == after.size, 0 <= item < after.size
   require every other in 0..after.size { other == item or f(before[other]) == f(after[other]) }
   claim after.sum(f) == before.sum(f) - f(before[item]) + f(after[item])
@@ -163,6 +201,7 @@ pub spec fn Loading.is_full(self) -> Bool {
 
 pub fn Loading.new(take request: Request) -> Loading {
   claim identical(result.request, old request)
+  claim every each_one in result.cargo { each_one.truck is none }
 
   cargo = consignment.group(request.pallets).map(each_one => Cargo { consignment: each_one })
   holds = List.filled(request.trucks.size, Hold {})

@@ -1,6 +1,6 @@
 // How long each town's essentials will last.
-import ./request { Amount, Pallet, Request }
-import ./rules { essentials_of, supplied }
+import ./request { Amount, Pallet, Request, Town }
+import ./rules { daily_use_of, essentials_of, stock_of, supplied }
 
 pub type Days = Decimal(2)
 
@@ -17,6 +17,13 @@ pub spec fn Need.lasts_no_longer_than(self, other: Need) -> Bool {
   @stock.units * other.daily_use.units <= other.stock.units * @daily_use.units
 }
 
+// Says that these are the town's own figures, with `delivered` added to its stock.
+pub spec fn Need.is_of(self, town: Town, delivered: Int) -> Bool {
+  @town == town.name
+    and @stock.units == stock_of(town, @essential) + delivered
+    and @daily_use.units == daily_use_of(town, @essential)
+}
+
 // Lists every essential of every town, in the request's order. The request has to be valid.
 pub fn list(request: Request) -> List<Need> {
   claim result.map(need => (need.town, need.essential)) == essentials_of(request.towns)
@@ -26,6 +33,12 @@ pub fn list(request: Request) -> List<Need> {
         and town.essentials.get(need.essential) is some(essential)
         and need.stock == essential.stock
         and need.daily_use.units == essential.daily_use_per_person.units * town.population
+    }
+  }
+
+  claim every town in request.towns {
+    every essential, _ in town.essentials {
+      any need in result { need.essential == essential and need.is_of(town, 0) }
     }
   }
 

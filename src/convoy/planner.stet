@@ -1,9 +1,9 @@
 // Makes a plan, by loading whatever's turn it is until nothing more fits.
 import ./consignment { Consignment }
-import ./loading { Loading, load_of, sum_changes_at }
+import ./loading { Loading, load_of, totals_grow }
 import ./needs { Need, is_days_of }
 import ./outcome { Deferred, Manifest, Plan, Shortage, Supply, Turn, times_chosen }
-import ./priority { Queue }
+import ./priority { Queue, stays_in_step }
 import ./reasons
 import ./repacking { Repacker }
 import ./request { Request }
@@ -37,6 +37,7 @@ pub fn plan(request: Request) -> Plan fails Problem {
 }
 
 fn fill(edit loading: Loading) -> List<Turn> {
+  proved require every cargo in loading.cargo { cargo.truck is none }
   claim identical(loading.request, old loading.request)
   claim loading.is_full()
   claim every id: Text {
@@ -50,25 +51,15 @@ fn fill(edit loading: Loading) -> List<Turn> {
       loading.times_aboard(id) == (old loading).times_aboard(id) + times_chosen(turns, id)
     }
 
+    invariant queue.is_in_step(loading)
+
     spec before = loading
+    spec queue_before = queue
     if stowing.stow(edit loading, repacker, choice.item) {
       loaded = loading.cargo[choice.item].consignment
-      prove every id: Text {
-        loading.times_aboard(id) == before.times_aboard(id) + times_listed(loaded.pallets, id)
-      } by {
-        sum_changes_at(
-          before.cargo,
-          loading.cargo,
-          choice.item,
-          each_one => if each_one.truck is none {
-            0
-          } else {
-            times_listed(each_one.consignment.pallets, id)
-          },
-        )
-      }
-
       queue.record_loaded(loaded)
+      proof totals_grow(before, loading, choice.item)
+      proof stays_in_step(queue_before, before, queue, loading, choice.item)
       turns.push(turn_for(loaded, choice.need))
     } else {
       queue.pass_over(choice.item)

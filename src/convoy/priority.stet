@@ -1,9 +1,10 @@
 // Decides whose turn it is: always the town with the fewest days left of something that can still
 // be sent, and only then cargo that supplies no essential.
 import ./consignment { Consignment }
-import ./loading { Loading }
+import ./loading { Loading, totals_grow }
 import ./needs { Need }
-import ./request { Amount, Truck }
+import ./request { Amount, Town, Truck }
+import ./rules { daily_use_of, supplied }
 
 // `item` is a position in the Loading's cargo, and `need` is what it was chosen for, as it stood.
 pub data Choice { item: Size, need: Need? }
@@ -28,25 +29,70 @@ pub spec fn Demand.can_be_helped(self, loading: Loading) -> Bool {
   }
 }
 
+// Says that there's a demand for each essential that a town uses, and for nothing else, and that
+// their stocks and offers are right for what's aboard.
+pub spec fn Queue.is_in_step(self, loading: Loading) -> Bool {
+  every demand in @demands {
+    demand.has_right_offers(loading)
+      and any town in loading.request.towns { demand.is_of(town, loading) }
+  }
+    and every town in loading.request.towns {
+      every essential, _ in town.essentials {
+        if daily_use_of(town, essential) > 0 {
+          any demand in @demands {
+            demand.need.essential == essential and demand.is_of(town, loading)
+          }
+        }
+      }
+    }
+}
+
+pub spec fn Demand.is_of(self, town: Town, loading: Loading) -> Bool {
+  @need.is_of(town, loading.delivered(@need.town, @need.essential))
+}
+
+// Says that the offers are just the consignments that would add to the need.
+pub spec fn Demand.has_right_offers(self, loading: Loading) -> Bool {
+  every item, cargo in loading.cargo {
+    (any offer in @offers { offer.item == item })
+      == (supplied(cargo.consignment.pallets, @need.town, @need.essential) > 0)
+  }
+}
+
 pub fn Queue.new(loading: Loading) -> Queue {
+  proved require every cargo in loading.cargo { cargo.truck is none }
+  claim result.is_in_step(loading)
+
   kg_per_space = average_kg_per_space(loading.request.trucks)
   var demands = List<Demand>()
-  for need in needs.list(loading.request) {
-    if need.daily_use == 0 { continue }
-    var offers = List<Offer>()
-    for item, cargo in loading.cargo {
-      amount = need.amount_in(cargo.consignment.pallets)
-      if amount == 0 { continue }
-
-      // As in freight, light cargo is charged for the pallet spaces that it takes.
-      chargeable_kg = max(cargo.consignment.kg, cargo.consignment.pallets.size * kg_per_space)
-      offers.push(Offer { item, amount, chargeable_kg })
+  listed = needs.list(loading.request)
+  for at, need in listed {
+    invariant every done in listed[..at] {
+      done.daily_use == 0 or any demand in demands { demand.need == done }
     }
 
-    demands.push(Demand { need, offers })
+    if need.daily_use == 0 { continue }
+    demands.push(demand_for(need, loading, kg_per_space))
   }
 
+  prove every town: Text, essential: Text { loading.delivered(town, essential) == 0 }
   Queue { demands, is_passed_over: List.filled(loading.cargo.size, false) }
+}
+
+fn demand_for(need: Need, loading: Loading, kg_per_space: Int) -> Demand {
+  claim result.need == need and result.has_right_offers(loading)
+
+  var offers = List<Offer>()
+  for item, cargo in loading.cargo {
+    amount = need.amount_in(cargo.consignment.pallets)
+    if amount == 0 { continue }
+
+    // As in freight, light cargo is charged for the pallet spaces that it takes.
+    chargeable_kg = max(cargo.consignment.kg, cargo.consignment.pallets.size * kg_per_space)
+    offers.push(Offer { item, amount, chargeable_kg })
+  }
+
+  Demand { need, offers }
 }
 
 fn average_kg_per_space(trucks: [Truck]) -> Int {
@@ -151,7 +197,39 @@ fn Queue.group_kg(self, loading: Loading, item: Size) -> Int {
   least
 }
 
+// Says that the demands are as they were before, but with what's loaded added to their stocks.
+pub spec fn Queue.has_recorded(self, loaded: Consignment, before: Queue) -> Bool {
+  @demands.size == before.demands.size and every at, demand in @demands {
+    was = before.demands[at]
+    identical(demand, Demand { ..was, need: Need { ..was.need, stock: demand.need.stock } })
+      and demand.need.stock.units
+        == was.need.stock.units + supplied(loaded.pallets, was.need.town, was.need.essential)
+  }
+}
+
+pub proof fn stays_in_step(
+  queue: Queue,
+  loading: Loading,
+  next_queue: Queue,
+  next_loading: Loading,
+  item: Int,
+) {
+  require queue.is_in_step(loading), next_loading.has_gained(item, loading)
+  require next_queue.has_recorded(next_loading.cargo[item].consignment, queue)
+  claim next_queue.is_in_step(next_loading)
+
+  totals_grow(loading, next_loading, item)
+  prove every demand in next_queue.demands { demand.has_right_offers(next_loading) }
+  prove every at, demand in queue.demands {
+    every town in loading.request.towns {
+      demand.is_of(town, loading) == next_queue.demands[at].is_of(town, next_loading)
+    }
+  }
+}
+
 pub fn Queue.record_loaded(edit self, loaded: Consignment) {
+  claim @has_recorded(loaded, old self)
+
   for edit demand in @demands { demand.need.stock += demand.need.amount_in(loaded.pallets) }
   for pallet in loaded.pallets {
     @kg_by_aid_group.get_or_insert(pallet.aid_group, 0) += pallet.kg

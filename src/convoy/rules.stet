@@ -61,3 +61,15 @@ pub spec fn supplied(pallets: [Pallet], town: Text, essential: Text) -> Int {
 pub spec fn essentials_of(towns: [Town]) -> [(Text, Text)] {
   towns.flat_map(town => town.essentials.keys().map(essential => (Text(town.name), essential)))
 }
+
+// Returns how much of an essential the whole town uses in a day, in millionths.
+pub spec fn daily_use_of(town: Town, essential: Text) -> Int {
+  listed = town.essentials.get(essential) else return 0
+  listed.daily_use_per_person.units * town.population
+}
+
+// Returns how much of an essential the town has before the convoy arrives, in millionths.
+pub spec fn stock_of(town: Town, essential: Text) -> Int {
+  listed = town.essentials.get(essential) else return 0
+  listed.stock.units
+}
