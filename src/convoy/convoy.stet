@@ -5,6 +5,7 @@
 
 pub module
 
+import ./fairness { serves_fewest_days_first }
 import ./needs
 import ./outcome
 import ./planner
@@ -38,6 +39,7 @@ pub fn plan(wanted: Request) -> Plan fails Problem {
   claim if succeeds { result.has_safe_trucks(wanted) }
   claim if succeeds { result.keeps_sets_whole(wanted) }
   claim if succeeds { result.lists_each_pallet_once(wanted) }
+  claim if succeeds { serves_fewest_days_first(result.turns, wanted) }
   claim if succeeds { result.carries_what_was_chosen() }
   claim if succeeds { result.defers_nothing_that_fits(wanted) }
   claim if succeeds { result.gives_true_reasons(wanted) }

@@ -1,9 +1,13 @@
 // Makes a plan, by loading whatever's turn it is until nothing more fits.
+
+part proofs/turns
+
 import ./consignment { Consignment }
+import ./fairness { could_help, is_fair, is_fair_after, is_lowest, serves_fewest_days_first }
 import ./loading { Loading, load_of, totals_grow }
 import ./needs { Need, is_days_of }
 import ./outcome { Deferred, Manifest, Plan, Shortage, Supply, Turn, times_chosen }
-import ./priority { Queue, stays_in_step }
+import ./priority { Choice, Queue, stays_in_step }
 import ./reasons
 import ./repacking { Repacker }
 import ./request { Request }
@@ -16,6 +20,7 @@ pub fn plan(request: Request) -> Plan fails Problem {
   claim if succeeds { result.has_safe_trucks(request) }
   claim if succeeds { result.keeps_sets_whole(request) }
   claim if succeeds { result.lists_each_pallet_once(request) }
+  claim if succeeds { serves_fewest_days_first(result.turns, request) }
   claim if succeeds { result.carries_what_was_chosen() }
   claim if succeeds { result.defers_nothing_that_fits(request) }
   claim if succeeds { result.gives_true_reasons(request) }
@@ -38,8 +43,10 @@ pub fn plan(request: Request) -> Plan fails Problem {
 
 fn fill(edit loading: Loading) -> List<Turn> {
   proved require every cargo in loading.cargo { cargo.truck is none }
+  proved require validation.is_valid(loading.request)
   claim identical(loading.request, old loading.request)
   claim loading.is_full()
+  claim serves_fewest_days_first(result, loading.request)
   claim every id: Text {
     loading.times_aboard(id) == (old loading).times_aboard(id) + times_chosen(result, id)
   }
@@ -52,6 +59,7 @@ fn fill(edit loading: Loading) -> List<Turn> {
     }
 
     invariant queue.is_in_step(loading)
+    invariant serves_fewest_days_first(turns, loading.request)
 
     spec before = loading
     spec queue_before = queue
@@ -60,7 +68,10 @@ fn fill(edit loading: Loading) -> List<Turn> {
       queue.record_loaded(loaded)
       proof totals_grow(before, loading, choice.item)
       proof stays_in_step(queue_before, before, queue, loading, choice.item)
-      turns.push(turn_for(loaded, choice.need))
+      turn = turn_for(loaded, choice.need)
+      proof turn_is_fair(queue_before, before, choice, turn)
+      proof stays_fair(turns, turn, choice.item, before)
+      turns.push(turn)
     } else {
       queue.pass_over(choice.item)
     }
@@ -69,7 +80,21 @@ fn fill(edit loading: Loading) -> List<Turn> {
   turns
 }
 
+// Says that the turn truly shows what was loaded, and the need that it was chosen for.
+spec fn describes(turn: Turn, loaded: Consignment, chosen_for: Need?) -> Bool {
+  turn.pallet_ids == loaded.pallets.map(pallet => Text(pallet.id))
+    and turn.town == loaded.pallets[0].town
+    and if chosen_for is some(need) {
+      turn.shortage is some(shortage)
+        and shortage.essential == need.essential
+        and is_days_of(shortage.days_left, need.stock.units, need.daily_use.units)
+    } else {
+      turn.shortage is none
+    }
+}
+
 fn turn_for(loaded: Consignment, chosen_for: Need?) -> Turn {
+  claim describes(result, loaded, chosen_for)
   claim every id: Text {
     result.pallet_ids.count_of(id) == times_listed(loaded.pallets, id)
   }

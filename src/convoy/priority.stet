@@ -51,11 +51,14 @@ pub spec fn Demand.is_of(self, town: Town, loading: Loading) -> Bool {
   @need.is_of(town, loading.delivered(@need.town, @need.essential))
 }
 
+pub spec fn Demand.has_offer(self, item: Int) -> Bool {
+  any offer in @offers { offer.item == item }
+}
+
 // Says that the offers are just the consignments that would add to the need.
 pub spec fn Demand.has_right_offers(self, loading: Loading) -> Bool {
   every item, cargo in loading.cargo {
-    (any offer in @offers { offer.item == item })
-      == (supplied(cargo.consignment.pallets, @need.town, @need.essential) > 0)
+    @has_offer(item) == (supplied(cargo.consignment.pallets, @need.town, @need.essential) > 0)
   }
 }
 
@@ -100,36 +103,39 @@ fn average_kg_per_space(trucks: [Truck]) -> Int {
   if spaces == 0 { 0 } else { trucks.sum(truck => Int(truck.max_kg)) / spaces }
 }
 
-// Says whether a consignment may be chosen. One that was passed over gets its place back if cargo
-// has since been moved in a way that leaves room for it.
+// Says that a consignment may be chosen. One that was passed over gets its place back if cargo has
+// since been moved in a way that leaves room for it.
+pub spec fn Queue.may_choose(self, loading: Loading, item: Int) -> Bool {
+  not loading.is_aboard(item)
+    and (@is_passed_over.get(item) == false
+      or any truck in 0..loading.holds.size { loading.could_take(item, truck) })
+}
+
 pub fn Queue.is_open(self, loading: Loading, item: Size) -> Bool {
+  claim result == @may_choose(loading, item)
+
   loading.cargo[item].truck is none and (not @is_passed_over[item] or loading.fits_somewhere(item))
+}
+
+// Says that the choice is waiting, and that no town waits behind it with fewer days left, or
+// behind cargo that's not essential.
+pub spec fn Queue.puts_first(self, choice: Choice, loading: Loading) -> Bool {
+  choice.item < loading.cargo.size and not loading.is_aboard(choice.item) and match choice.need {
+    some(need) => any demand in @demands { demand.need == need and demand.has_offer(choice.item) }
+      and every demand in @demands {
+        if demand.can_be_helped(loading) { need.lasts_no_longer_than(demand.need) }
+      }
+    none => every demand in @demands {
+      not demand.can_be_helped(loading) and not demand.has_offer(choice.item)
+    }
+  }
 }
 
 // Returns the consignment to try next, or none when there's nothing left to try.
 pub fn Queue.next(self, loading: Loading) -> Choice? {
   // It only gives up when no truck could take anything more.
   claim if result is none { loading.is_full() }
-
-  claim if result is some(choice) {
-    choice.item < loading.cargo.size and not loading.is_aboard(choice.item)
-  }
-
-  // No town waits behind one with more days left, or behind cargo that's not essential.
-  claim every demand in @demands {
-    if demand.can_be_helped(loading) {
-      result is some(choice)
-        and choice.need is some(need)
-        and need.lasts_no_longer_than(demand.need)
-    }
-  }
-
-  // What's chosen for a need is one of that need's offers.
-  claim if result is some(choice) and choice.need is some(need) {
-    any demand in @demands {
-      demand.need == need and any offer in demand.offers { offer.item == choice.item }
-    }
-  }
+  claim if result is some(choice) { @puts_first(choice, loading) }
 
   if @most_urgent(loading) is some(at) {
     demand = @demands[at]
@@ -147,6 +153,12 @@ pub fn Queue.next(self, loading: Loading) -> Choice? {
 
 // Returns the position of the most urgent demand that has an open offer.
 fn Queue.most_urgent(self, loading: Loading) -> Size? {
+  claim if result is none {
+    every demand in @demands {
+      every offer in demand.offers { not @may_choose(loading, offer.item) }
+    }
+  }
+
   claim every demand in @demands {
     if demand.can_be_helped(loading) {
       result is some(at)

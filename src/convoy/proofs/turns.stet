@@ -1,0 +1,43 @@
+// The lemmas by which the planner's loop keeps its turns fair.
+
+part of planner
+
+// What's most urgent by the queue's figures is most urgent by the request's.
+proof fn turn_is_fair(queue: Queue, loading: Loading, choice: Choice, turn: Turn) {
+  require validation.is_valid(loading.request)
+  require queue.is_in_step(loading), queue.puts_first(choice, loading)
+  require choice.item < loading.cargo.size,
+    describes(turn, loading.cargo[choice.item].consignment, choice.need)
+  claim is_fair(turn, choice.item, loading)
+
+  prove every pallet in loading.cargo[choice.item].consignment.pallets { pallet.town == turn.town }
+  prove every town in loading.request.towns {
+    every essential, _ in town.essentials {
+      if could_help(town, essential, loading) {
+        any demand in queue.demands {
+          demand.need.essential == essential
+            and demand.is_of(town, loading)
+            and demand.can_be_helped(loading)
+        }
+      }
+    }
+  }
+
+  if choice.need is some(need) {
+    prove every town in loading.request.towns {
+      if need.is_of(town, loading.delivered(need.town, need.essential)) {
+        is_lowest(town, need.essential, loading)
+      }
+    }
+  }
+}
+
+// A fair turn can follow those that loaded what's aboard.
+proof fn stays_fair(earlier: [Turn], turn: Turn, item: Int, before: Loading) {
+  require serves_fewest_days_first(earlier, before.request), is_fair(turn, item, before)
+  require every id: Text { before.times_aboard(id) == times_chosen(earlier, id) }
+  claim serves_fewest_days_first(earlier + [turn], before.request)
+
+  prove is_fair_after(earlier, turn, before.request)
+  prove every at in 0..=earlier.size { identical((earlier + [turn])[..at], earlier[..at]) }
+}
