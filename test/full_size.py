@@ -5,6 +5,8 @@ import math
 import os
 import random
 import subprocess
+from collections import Counter
+from concurrent.futures import ProcessPoolExecutor
 from fractions import Fraction
 
 DAILY_USE = {"water": 3, "food": 0.5, "medicine": 0.02, "fuel": 0.2}
@@ -58,19 +60,137 @@ def make_request(seed, truck_count=8, town_count=12):
     return {"goods": goods, "incompatible": INCOMPATIBLE, "towns": towns, "trucks": trucks, "pallets": pallets}
 
 
+def with_one_truck_for_each_town(request):
+    """Leaves each pallet only one truck, so that it's known exactly what fits at each turn."""
+    names = [town["name"] for town in request["towns"]]
+    for at, truck in enumerate(request["trucks"]):
+        truck["reaches"] = names[at :: len(request["trucks"])]
+    return request
+
+
+def with_cargo_that_cannot_go(request):
+    """Cuts off the last town, and adds a pallet that's too heavy and a set whose goods are incompatible."""
+    for truck in request["trucks"]:
+        truck["reaches"] = [name for name in truck["reaches"] if name != request["towns"][-1]["name"]]
+
+    for goods, kg, in_set in [("water", 24001, {}), ("food", 50, {"set": "Camp"}), ("fuel", 50, {"set": "Camp"})]:
+        pallet = {"id": f"P{len(request['pallets'])}", "town": "Town 0", "aid_group": "Group 0"}
+        request["pallets"].append({**pallet, "goods": goods, "kg": kg, "supplies": {goods: kg}, **in_set})
+    return request
+
+
+def with_urgent_cargo_that_fits(request, seed):
+    """Makes the cargo add no days, and then adds one convoy's worth of essentials, some of it very light.
+
+    That's made a truck at a time, so there's room for all of it, however hard the room is to find.
+    """
+    rng = random.Random(seed)
+    for pallet in request["pallets"]:
+        pallet["supplies"] = {}
+
+    for truck in request["trucks"]:
+        towns, load = truck["reaches"], []
+        while len(load) < truck["max_pallets"]:
+            goods = rng.choice(["water", "food", "medicine", "fuel"])
+            lightest, heaviest, essential, _ = GOODS[goods]
+            kg = rng.randint(1, 50) if goods == "medicine" else rng.randint(lightest, heaviest)
+            pallet = {"id": f"P{len(request['pallets'])}", "town": rng.choice(towns), "aid_group": "Group 0"}
+            pallet.update(goods=goods, kg=kg, supplies={essential: kg})
+            if not has_room(truck, load + [pallet]):
+                break
+            if is_compatible(load + [pallet]):
+                load.append(pallet)
+                request["pallets"].append(pallet)
+    return request
+
+
 def run(request, *options):
     command = [os.environ["PROGRAM"], "-", *options]
     return subprocess.run(command, input=json.dumps(request), stdout=subprocess.PIPE, text=True, check=True).stdout
 
 
-def can_carry(truck, load):
+def has_room(truck, load):
+    return sum(pallet["kg"] for pallet in load) <= truck["max_kg"] and len(load) <= truck["max_pallets"]
+
+
+def is_compatible(load):
     goods = {pallet["goods"] for pallet in load}
-    return (
-        sum(pallet["kg"] for pallet in load) <= truck["max_kg"]
-        and len(load) <= truck["max_pallets"]
-        and all(pallet["town"] in truck["reaches"] for pallet in load)
-        and not any(first in goods and second in goods for first, second in INCOMPATIBLE)
-    )
+    return not any(first in goods and second in goods for first, second in INCOMPATIBLE)
+
+
+def can_carry(truck, load):
+    return has_room(truck, load) and is_compatible(load) and all(pallet["town"] in truck["reaches"] for pallet in load)
+
+
+def reason_for(unit, trucks, loads):
+    reaching = [(truck, load) for truck, load in zip(trucks, loads) if unit[0]["town"] in truck["reaches"]]
+    if not reaching:
+        return "unreachable"
+    if not is_compatible(unit):
+        return "incompatible_set"
+    if not any(has_room(truck, unit) for truck, _ in reaching):
+        return "too_big"
+    return "incompatible_load" if any(has_room(truck, load + unit) for truck, load in reaching) else "no_room"
+
+
+def model_turns(request, is_loaded):
+    """Ranks the waiting pallets and sets as NOTES.md does, and at each turn takes the first that `is_loaded`."""
+    trucks = request["trucks"]
+    kg_per_space = sum(truck["max_kg"] for truck in trucks) // sum(truck["max_pallets"] for truck in trucks)
+    days_left, daily_use, tie_break, group_kg, units = {}, {}, {}, Counter(), {}
+    for town in request["towns"]:
+        for name, essential in town["essentials"].items():
+            need = (town["name"], name)
+            daily_use[need] = Fraction(str(essential["daily_use_per_person"])) * town["population"]
+            days_left[need] = essential["stock"] / daily_use[need]
+            tie_break[need] = (-town["population"], len(tie_break))
+
+    for pallet in request["pallets"]:
+        units.setdefault(pallet.get("set", pallet["id"]), []).append(pallet)
+
+    amounts = {unit[0]["id"]: sum((Counter(p["supplies"]) for p in unit), Counter()) for unit in units.values()}
+
+    def rank(unit):
+        """The lowest goes first: by days, population, the need's place, yield and the aid group's weight."""
+        least_kg = min(group_kg[pallet["aid_group"]] for pallet in unit)
+        room = max(sum(pallet["kg"] for pallet in unit), len(unit) * kg_per_space)
+        ranks = [(math.inf, (), 0, least_kg, None)]
+        for name, amount in amounts[unit[0]["id"]].items():
+            need = (unit[0]["town"], name)
+            ranks.append((days_left[need], tie_break[need], -Fraction(amount, room), least_kg, name))
+        return min(ranks)
+
+    waiting, turns = list(units.values()), []
+    while True:
+        for unit in sorted(waiting, key=rank):
+            if is_loaded(unit, len(turns)):
+                break
+        else:
+            return turns
+
+        waiting.remove(unit)
+        days, *_, essential = rank(unit)
+        turns.append({"pallet_ids": [pallet["id"] for pallet in unit], "town": unit[0]["town"]})
+        if essential:
+            turns[-1]["shortage"] = {"essential": essential, "days_left": Fraction(math.floor(100 * days), 100)}
+        for name, amount in amounts[unit[0]["id"]].items():
+            days_left[unit[0]["town"], name] += amount / daily_use[unit[0]["town"], name]
+        for pallet in unit:
+            group_kg[pallet["aid_group"]] += pallet["kg"]
+
+
+def first_fit(trucks):
+    """Returns a function that puts a pallet or set on the first truck that can take it, if any can."""
+    loads = [[] for _ in trucks]
+
+    def is_loaded(unit, _turn):
+        for truck, load in zip(trucks, loads):
+            if can_carry(truck, load + unit):
+                load.extend(unit)
+                return True
+        return False
+
+    return is_loaded
 
 
 def check(request, plan):
@@ -88,6 +208,9 @@ def check(request, plan):
         assert all(member in load for pallet in load for member in with_its_set(pallet)), truck
         assert not any(can_carry(truck, load + with_its_set(pallet)) for pallet in deferred), truck
 
+    for left in plan["deferred"]:
+        assert left["reason"] == reason_for(with_its_set(left["pallet"]), request["trucks"], loads), left
+
     expected = []
     for town in request["towns"]:
         for name, essential in town["essentials"].items():
@@ -98,11 +221,55 @@ def check(request, plan):
     assert [(line["town"], line["essential"], line["days_after"]) for line in plan["supply"]] == expected
 
 
-if __name__ == "__main__":
-    for seed in range(4):
-        request = make_request(seed)
-        printed = run(request, "--json")
-        check(request, json.loads(printed, parse_float=Fraction))
+def check_order(request, plan, known_late):
+    """Checks each turn's need and days, and that what's aboard was chosen in order.
 
+    Cargo that the search finds no room for comes late if room turns up for it. A plan doesn't show why
+    something came late, so `known_late` has to name any that does.
+    """
+    turn_of = {id: at for at, turn in enumerate(plan["turns"]) for id in turn["pallet_ids"]}
+    assert set(turn_of) == {pallet["id"] for manifest in plan["manifests"] for pallet in manifest["pallets"]}
+    late = set()
+
+    def is_loaded(unit, turn):
+        chosen_at = turn_of.get(unit[0]["id"], -1)
+        if chosen_at > turn:
+            late.add(unit[0]["id"])
+        return chosen_at == turn
+
+    assert plan["turns"] == model_turns(request, is_loaded)
+    assert late == set(known_late), late
+
+
+def checked_plan(request, known_late=()):
+    plan = json.loads(run(request, "--json"), parse_float=Fraction)
+    check(request, plan)
+    check_order(request, plan, known_late)
+    return plan
+
+
+def check_seed(seed):
+    """Checks three kinds of request, and returns the reasons for deferral that the second one got."""
+    checked_plan(make_request(seed))
+
+    # Nothing is passed over unless it doesn't fit.
+    request = with_cargo_that_cannot_go(with_one_truck_for_each_town(make_request(seed)))
+    plan = checked_plan(request)
+    assert plan["turns"] == model_turns(request, first_fit(request["trucks"])), seed
+    reasons = {left["reason"] for left in plan["deferred"]}
+
+    # The search finds the room that's there, before cargo that adds no days can take it.
+    request = with_urgent_cargo_that_fits(make_request(seed), seed)
+    plan = checked_plan(request, known_late=["P237"] if seed == 1 else [])  # It's tents, and two turns late.
+    assert not any(left["pallet"]["supplies"] for left in plan["deferred"]), seed
+    return reasons
+
+
+if __name__ == "__main__":
+    with ProcessPoolExecutor(4) as pool:
+        assert len(set().union(*pool.map(check_seed, range(4)))) == 5, "some reason was never given"
+
+    request = make_request(3)
+    printed = run(request, "--json")
     assert run(request, "--json") == printed, "the same request got two different plans"
     assert f"Deferred: {len(json.loads(printed)['deferred'])} pallets" in run(request, "--explain")
