@@ -5,6 +5,7 @@ import ./rules { supplied, times_listed }
 
 pub type Problem =
   | repeated(kind: Text, name: Text)
+  | blank_essential(town: Text)
   | unknown_town(named_by: Text, town: Text)
   | unknown_goods(named_by: Text, goods: Text)
   | unknown_essential(pallet: Text, town: Text, essential: Text)
@@ -17,6 +18,7 @@ pub Problem is Shown {
   fn text(self) -> Text {
     match self {
       :repeated(kind, name) => "{kind} '{name}' is listed twice"
+      :blank_essential(town) => "an essential of '{town}' has a blank name"
       :unknown_town(named_by, town) => "{named_by} names the town '{town}', which isn't listed"
       :unknown_goods(named_by, goods) => "{named_by} names the goods '{goods}', which aren't listed"
       :unknown_essential(pallet, town, essential) =>
@@ -36,7 +38,7 @@ pub spec fn is_valid(request: Request) -> Bool {
     and has_proper_sets(request.pallets)
     and every town in request.towns {
       every name, essential in town.essentials {
-        has_small_figures(town, name, essential, request.pallets)
+        not name.is_blank() and has_small_figures(town, name, essential, request.pallets)
       }
     }
 }
@@ -119,6 +121,7 @@ pub fn validate(request: Request) fails Problem {
   validate_sets(request.pallets)
   for town in request.towns {
     for name, essential in town.essentials {
+      if name.is_blank() { fail :blank_essential(town.name) }
       if not is_computable(town, name, essential, request.pallets) {
         fail :too_large(town.name, name)
       }

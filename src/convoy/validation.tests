@@ -21,6 +21,12 @@ test "a name can't be used twice" {
   expect validate(Request { ..empty, goods: ["fuel", "fuel"] }) fails :repeated("goods", "fuel")
 }
 
+test "an essential's name can't be blank" {
+  var request = request_for([], [])
+  request.towns[1].essentials[each("", " ")] = Essential { stock: 1, daily_use_per_person: 1 }
+  expect validate(request) fails :blank_essential("Brill")
+}
+
 test "a town has to be listed" {
   expect validate(request_for([truck("T", 1, 1, "Ardn")], [])) fails :unknown_town(
     "truck 'T'",
