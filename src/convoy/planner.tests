@@ -94,3 +94,22 @@ test "there may be no trucks, or no pallets" {
 test "a request with a mistake gets no plan" {
   expect plan(request_for([], [water("W"), water("W")])) fails :repeated("pallet", "W")
 }
+
+// The claims say nothing of a call that panics, as one would if a sum overflowed.
+test "the largest weights and amounts get a plan, even when a search fails" {
+  most_kg: Kilograms = u32.max_value()
+  supplies: Map<Text, Amount> = Map.of_pairs([("water", 2_000_000_000_000)])
+  heavy = ["A", "B", "C"].map(id => Pallet { ..water(id, kg: most_kg - 1), supplies })
+  light = Pallet { ..water("L", kg: 1), supplies }
+  giant = List.filled_by(300, at => in_set("giant", pallet("G{at}", "tents", most_kg)))
+  spaces = each(2, u32.max_value())
+  trucks = [
+    truck("T1", most_kg, spaces),
+    truck("T2", most_kg, spaces),
+    truck("T3", most_kg, spaces, "Brill"),
+  ]
+
+  deferred = deferred_for(trucks, heavy + [light] + giant)
+  expect deferred[0] == ("C", :no_room)
+  expect deferred[1..] == giant.map(member => (Text(member.id), Reason.too_big))
+}
