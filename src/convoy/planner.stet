@@ -3,7 +3,7 @@
 part proofs/turns
 
 import ./consignment { Consignment }
-import ./fairness { could_help, is_fair, is_fair_after, is_lowest, serves_fewest_days_first }
+import ./fairness { could_help, is_fair, is_lowest, serves_fewest_days_first }
 import ./loading { Loading, load_of, totals_grow }
 import ./needs { Need, is_days_of }
 import ./outcome { Deferred, Manifest, Plan, Shortage, Supply, Turn, times_chosen }
@@ -54,10 +54,12 @@ fn fill(edit loading: Loading) -> List<Turn> {
   repacker = Repacker(loading)
   var queue = Queue(loading), turns = List<Turn>()
   while queue.next(loading) is some(choice) {
+    // What's aboard is just what the turns have chosen.
     invariant every id: Text {
       loading.times_aboard(id) == (old loading).times_aboard(id) + times_chosen(turns, id)
     }
 
+    // The queue's figures stay true, so the turns that it gives are fair.
     invariant queue.is_in_step(loading)
     invariant serves_fewest_days_first(turns, loading.request)
 

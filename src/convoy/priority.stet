@@ -232,11 +232,6 @@ pub proof fn stays_in_step(
 
   totals_grow(loading, next_loading, item)
   prove every demand in next_queue.demands { demand.has_right_offers(next_loading) }
-  prove every at, demand in queue.demands {
-    every town in loading.request.towns {
-      demand.is_of(town, loading) == next_queue.demands[at].is_of(town, next_loading)
-    }
-  }
 }
 
 pub fn Queue.record_loaded(edit self, loaded: Consignment) {

@@ -113,7 +113,6 @@ fn Search.place(edit self, repacker: Repacker, item: Size) {
   piece = repacker.pieces[item]
   var best: Way? = none
   for truck in piece.carriers {
-    invariant identical(@bays, old @bays) and identical(@homeless, old @homeless)
     invariant if best is some(way) {
       way.truck < @bays.size and every other in way.ejected { @bays[way.truck].aboard.has(other) }
     }

@@ -30,7 +30,6 @@ fn rearrange(edit loading: Loading, arrangement: [List<Size>]) {
   }
 
   for truck, items in arrangement {
-    invariant loading.has_same_cargo(old loading)
     invariant every item: Size {
       loading.is_aboard(item) == (old loading).is_aboard(item)
         or any listed in arrangement { listed.has(item) }
@@ -41,7 +40,6 @@ fn rearrange(edit loading: Loading, arrangement: [List<Size>]) {
 
   spec unloaded = loading
   for truck, items in arrangement {
-    invariant loading.has_same_cargo(old loading)
     invariant every item: Size {
       loading.is_aboard(item)
         == (unloaded.is_aboard(item) or any listed in arrangement[..truck] { listed.has(item) })

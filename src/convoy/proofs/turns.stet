@@ -37,7 +37,4 @@ proof fn stays_fair(earlier: [Turn], turn: Turn, item: Int, before: Loading) {
   require serves_fewest_days_first(earlier, before.request), is_fair(turn, item, before)
   require every id: Text { before.times_aboard(id) == times_chosen(earlier, id) }
   claim serves_fewest_days_first(earlier + [turn], before.request)
-
-  prove is_fair_after(earlier, turn, before.request)
-  prove every at in 0..=earlier.size { identical((earlier + [turn])[..at], earlier[..at]) }
 }
