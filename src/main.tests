@@ -45,6 +45,25 @@ test "an essential that isn't used has no days, and is listed last" with scenari
   })
 }
 
+// The claims end at the Plan, so this covers the words that the example's report doesn't have.
+test "the report explains incompatible cargo, and cargo that adds no days" with scenarios {
+  with_tool(() => {
+    roomy = flood
+      .replace(`"max_kg": 2500, "max_pallets": 4`, `"max_kg": 9000, "max_pallets": 20`)
+      .replace(`[["chlorine", "food"]]`, `[["generator", "water"], ["pump", "hoses"]]`)
+    lines = run_command("- --explain", input: roomy).stdout
+      .lines()
+      .map(line => line.words().list().join(" "))
+    expect lines.has(
+      "H1 Brill hoses Brill well Wellspring 180 its set has goods that can't share a truck"
+    )
+    expect lines.has(
+      "G1 Brill generator Shelter Now 2800 the only trucks with room carry incompatible goods"
+    )
+    expect lines.has("9 T2 Arden room was left after the essentials")
+  })
+}
+
 test "a name can't send control characters to the terminal" with scenarios {
   with_tool(() => {
     hostile = flood.replace("Lorry", `Lo\u001brry`).replace("Arden", `Ar\u001bden`)
