@@ -11,8 +11,11 @@ SPEC.md leaves these open. Each is followed by what the program does today.
 - **What is an aid group's share?** Need comes first, and no group has a quota. Where need doesn't
   decide, the group with the least weight aboard goes next.
 - **Is it acceptable that the packing isn't always the best possible?** It's assumed so, since no method
-  is both exact and quick. In at least 5 of 40 random eight-truck requests, the search missed
-  an arrangement that had room for needier cargo. `max_steps` in src/convoy/repacking.stet trades time for this.
+  is both exact and quick. The search missed nothing in 20,000 random requests for two to four trucks. But in
+  34 of 80 for eight, the finished manifests show that cargo that was passed over had room at its turn, and
+  other misses wouldn't show. `max_steps` in src/convoy/repacking.stet trades time for this.
+- **When such a miss comes to light, should later cargo come off to mend it?** It doesn't today, since rule 6
+  says that what's loaded is never given up.
 
 ## Rules that must always hold
 1. No truck is over its weight limit or its pallet limit.
@@ -32,6 +35,7 @@ SPEC.md leaves these open. Each is followed by what the program does today.
   convoy's average weight for its pallet spaces if that's more. A tie goes to the aid group with the least
   weight aboard, and then to the one listed first. A set from several groups counts as the least served one's.
 - A town whose cargo doesn't fit holds up nobody: its smaller cargo is tried, and then the next town's.
+- Cargo that was passed over gets its place back if later moves leave room for it, so its turn can come late.
 - There's no target number of days. Cargo that adds no days, such as tents, only gets the room that's left
   after all essentials, with the aid groups taking turns by least weight aboard.
 - A town with no people, or no use for an essential, has no days for it, and cargo for that adds none.
@@ -43,6 +47,7 @@ SPEC.md leaves these open. Each is followed by what the program does today.
 - Names are matched exactly, with their case. A request is refused at its first mistake: an unknown field, a
   blank or repeated name, a town, goods or essential that isn't listed, a pallet of 0 kg, a negative amount,
   goods incompatible with themselves, a set for two towns, or a set of one, which is likely a misspelling.
+- A town may be named twice in a truck's `reaches`, and a pair twice in `incompatible`.
 - Weights, pallet limits and populations have to fit in 32 bits. A town's daily use, and its stock and days if
   all that's requested arrived, have to fit in 64 bits, which allows about nine trillion units.
 - The same request always gets the same plan.

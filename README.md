@@ -55,26 +55,43 @@ fn main() {
 
 ## What's proved, and what's tested
 
+The claims are on `plan` in [src/convoy/convoy.stet](src/convoy/convoy.stet).
+
 **Proved of every plan that the library returns:**
 - No truck is over its weight or pallet limit, carries incompatible goods, or has cargo for a town that it can't reach.
 - A set is whole on one truck, or stays behind whole.
-- Every requested pallet is listed exactly once, on a manifest or as deferred, and no other is listed.
-- No deferred pallet or set could be added to a truck as it's loaded.
-- Each figure for days of supply follows from the town's stock and the manifests, rounded down to a hundredth.
+- Every requested pallet is listed exactly once, just as it was entered, on a manifest or as deferred. No other is listed.
+- Fewest days go first. At each turn, no truck as it stood could have taken cargo for an essential with fewer
+  days left, or for any essential if the turn's cargo adds no days. The days follow from the request and the
+  earlier turns, and the turn shows them truly.
+- The manifests have just what the turns chose, so nothing that's loaded is given up later.
+- No deferred pallet or set could be added to a truck as it's loaded, and its reason is the first that's true of it.
+- Each essential of each town has one line, in order, whose days follow from the town's stock and the
+  manifests, rounded down to a hundredth.
 
-**Proved of each turn:** going by the planner's running stocks and its lists of what helps each need, no
-need that a truck could still help waits behind one with more days left, or behind other cargo. Keeping
-those stocks and lists right is only tested.
+It's also proved that `plan` refuses a request only if it has one of the mistakes in NOTES.md, and never plans one that has.
+
+**Where the proofs stop:**
+- A plan doesn't record which truck the earlier cargo was on at each turn. So the claim on `plan` takes "as it
+  stood" to mean some safe way of stowing that cargo, and not every way.
+- They don't say that the search for room finds any.
+- They start at a `Request` and end at a `Plan`, and say nothing of a call that panics or never ends.
 
 **Checked at run time:** each move that the search for room proposes is tested against the trucks' rules
-as it's made. A wrong one would stop the program, and not reach a plan.
+as it's made. A wrong one would stop the program, and not break a rule or lose the cargo. A blank name, a
+pallet of 0 kg or a negative amount is caught as the value is read or built.
 
-**Only tested:** the whole order of choice with its ties, the reasons for deferral, that loaded cargo is
-never given up, and that each essential gets a line, all against a slow model that tries every
-arrangement. Also that mistakes are refused, that any other request gets a plan, and the report and JSON.
+**Only tested:**
+- Ties, which cargo a need gets, the aid groups' turns, and that the search finds room. Small convoys, with
+  pallets from 1 to 975 kg, are compared with a slow model that tries every arrangement. Eight-truck plans
+  are compared with a separate ranking in test/full_size.py.
+- Which truck cargo goes on, and that the same request gets the same plan.
+- That planning ends without a panic, even with the largest figures.
+- Which mistake a refusal names, reading and writing JSON, and the report.
 
 **Not promised:** the best packing. When cargo doesn't fit, a bounded search rearranges the trucks to make
-room. It misses nothing in the tests' two- and three-truck convoys, but with eight trucks it does miss
-some arrangements, and the room may then go to a better-supplied town.
+room. It can miss an arrangement on a convoy of any size, and the room may then go to a better-supplied town.
+It misses nothing in the tests' two- and three-truck convoys. With eight trucks misses are common, and
+NOTES.md has the figures.
 
 Eight trucks and 600 pallets take about a second. Forty trucks and 3,000 pallets take up to about a minute.
