@@ -1,6 +1,6 @@
 import ./reasons { Reason }
 import ./request { Amount, Essential, Kilograms, Pallet, Town, Truck }
-import ./samples { ids, in_set, pallet, request_for, truck, water }
+import ./samples { ids, in_set, pallet, request_for, town, truck, water }
 
 fn deferred_for(trucks: [Truck], pallets: [Pallet]) -> List<(Text, Reason)> {
   plan(request_for(trucks, pallets)).deferred.map(left => (left.pallet.id, left.reason))
@@ -65,6 +65,30 @@ test "two heavy pallets trade trucks to make room for a very light one" {
 
   expect result.manifests.map(manifest => ids(manifest.pallets)) == ["M F", "W"]
   expect result.deferred.is_empty()
+}
+
+// The search misses the room for B4, and then comes upon it while it looks for room for the tents.
+test "water isn't left behind when it could ride in place of tents" {
+  trucks = [truck("T1", 3000, 8), truck("T2", 2000, 3), truck("T3", 4000, 3)]
+  pallets = [
+    water("B1", "Brill", 920),
+    water("B2", "Brill", 710),
+    water("A1", "Arden", 400),
+    water("A2", "Arden", 780),
+    pallet("X", "tents", 1020, "Brill"),
+    water("B3", "Brill", 980),
+    water("A3", "Arden", 270),
+    water("B4", "Brill", 1100),
+    water("B5", "Brill", 470),
+    water("B6", "Brill", 710),
+    water("A4", "Arden", 1060),
+    water("A5", "Arden", 250),
+    water("A6", "Arden", 460),
+  ]
+
+  towns = [town("Arden", 0), town("Brill", 2000)]
+  result = plan(Request { ..request_for(trucks, pallets), towns })
+  expect result.deferred.map(left => left.pallet.id) == ["X"]
 }
 
 test "a set isn't spread over two trucks" {
