@@ -163,7 +163,7 @@ def model_turns(request, is_loaded):
     waiting, turns = list(units.values()), []
     while True:
         for unit in sorted(waiting, key=rank):
-            if is_loaded(unit, len(turns)):
+            if is_loaded(unit):
                 break
         else:
             return turns
@@ -183,7 +183,7 @@ def first_fit(trucks):
     """Returns a function that puts a pallet or set on the first truck that can take it, if any can."""
     loads = [[] for _ in trucks]
 
-    def is_loaded(unit, _turn):
+    def is_loaded(unit):
         for truck, load in zip(trucks, loads):
             if can_carry(truck, load + unit):
                 load.extend(unit)
@@ -221,30 +221,26 @@ def check(request, plan):
     assert [(line["town"], line["essential"], line["days_after"]) for line in plan["supply"]] == expected
 
 
-def check_order(request, plan, known_late):
-    """Checks each turn's need and days, and that what's aboard was chosen in order.
+def check_order(request, plan):
+    """Checks each turn's need and days, and that nothing that ranks higher had room on the manifests."""
+    truck_of = {pallet["id"]: at for at, manifest in enumerate(plan["manifests"]) for pallet in manifest["pallets"]}
+    assert sorted(id for turn in plan["turns"] for id in turn["pallet_ids"]) == sorted(truck_of)
+    loads = [[] for _ in request["trucks"]]
 
-    Cargo that the search finds no room for comes late if room turns up for it. A plan doesn't show why
-    something came late, so `known_late` has to name any that does.
-    """
-    turn_of = {id: at for at, turn in enumerate(plan["turns"]) for id in turn["pallet_ids"]}
-    assert set(turn_of) == {pallet["id"] for manifest in plan["manifests"] for pallet in manifest["pallets"]}
-    late = set()
-
-    def is_loaded(unit, turn):
-        chosen_at = turn_of.get(unit[0]["id"], -1)
-        if chosen_at > turn:
-            late.add(unit[0]["id"])
-        return chosen_at == turn
+    def is_loaded(unit):
+        if unit[0]["id"] in truck_of:
+            loads[truck_of[unit[0]["id"]]].extend(unit)
+            return True
+        assert not any(can_carry(truck, load + unit) for truck, load in zip(request["trucks"], loads)), unit
+        return False
 
     assert plan["turns"] == model_turns(request, is_loaded)
-    assert late == set(known_late), late
 
 
-def checked_plan(request, known_late=()):
+def checked_plan(request):
     plan = json.loads(run(request, "--json"), parse_float=Fraction)
     check(request, plan)
-    check_order(request, plan, known_late)
+    check_order(request, plan)
     return plan
 
 
@@ -260,7 +256,7 @@ def check_seed(seed):
 
     # The search finds the room that's there, before cargo that adds no days can take it.
     request = with_urgent_cargo_that_fits(make_request(seed), seed)
-    plan = checked_plan(request, known_late=["P237"] if seed == 1 else [])  # It's tents, and two turns late.
+    plan = checked_plan(request)
     assert not any(left["pallet"]["supplies"] for left in plan["deferred"]), seed
     return reasons
 

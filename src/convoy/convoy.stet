@@ -39,7 +39,10 @@ pub fn plan(wanted: Request) -> Plan fails Problem {
   claim if succeeds { result.has_safe_trucks(wanted) }
   claim if succeeds { result.keeps_sets_whole(wanted) }
   claim if succeeds { result.lists_each_pallet_once(wanted) }
-  claim if succeeds { serves_fewest_days_first(result.turns, wanted) }
+  claim if succeeds {
+    serves_fewest_days_first(result.turns, result.manifests, wanted)
+  }
+
   claim if succeeds { result.carries_what_was_chosen() }
   claim if succeeds { result.defers_nothing_that_fits(wanted) }
   claim if succeeds { result.gives_true_reasons(wanted) }

@@ -2,22 +2,42 @@
 // this.
 import ./loading { Loading }
 import ./needs { is_days_of }
-import ./outcome { Turn, times_chosen }
+import ./outcome { Manifest, Turn, times_chosen }
 import ./request { Pallet, Request, Town }
-import ./rules { daily_use_of, stock_of, supplied }
+import ./rules { daily_use_of, is_among, stock_of, supplied }
 
-pub spec fn serves_fewest_days_first(turns: [Turn], request: Request) -> Bool {
-  every at, turn in turns { is_fair_after(turns[..at], turn, request) }
+pub spec fn serves_fewest_days_first(
+  turns: [Turn],
+  manifests: [Manifest],
+  request: Request,
+) -> Bool {
+  every at, turn in turns { is_fair_after(turns[..at], turn, manifests, request) }
 }
 
-// Says that the turn is fair with just the earlier turns' cargo aboard. A plan doesn't record which
-// truck that was on at the time, so this says that it's so for some Loading. Every Loading keeps
-// the trucks' rules, and has the request's sets and lone pallets as its cargo.
-pub spec fn is_fair_after(earlier: [Turn], turn: Turn, request: Request) -> Bool {
+// Says that the turn is fair with just the earlier turns' cargo aboard, on the trucks that the
+// manifests give it. Every Loading keeps the trucks' rules, and has the request's sets and lone
+// pallets as its cargo.
+pub spec fn is_fair_after(
+  earlier: [Turn],
+  turn: Turn,
+  manifests: [Manifest],
+  request: Request,
+) -> Bool {
   any before: Loading {
     identical(before.request, request)
       and every id: Text { before.times_aboard(id) == times_chosen(earlier, id) }
+      and rides_as_listed(before, manifests)
       and any item in 0..before.cargo.size { is_fair(turn, item, before) }
+  }
+}
+
+// Says that whatever is aboard is on its truck's manifest.
+pub spec fn rides_as_listed(loading: Loading, manifests: [Manifest]) -> Bool {
+  every cargo in loading.cargo {
+    if cargo.truck is some(truck) {
+      truck < manifests.size
+        and every pallet in cargo.consignment.pallets { is_among(pallet, manifests[truck].pallets) }
+    }
   }
 }
 

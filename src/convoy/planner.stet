@@ -3,7 +3,7 @@
 part proofs/turns
 
 import ./consignment { Consignment }
-import ./fairness { could_help, is_fair, is_lowest, serves_fewest_days_first }
+import ./fairness { could_help, is_fair, is_lowest, rides_as_listed, serves_fewest_days_first }
 import ./loading { Loading, load_of, totals_grow }
 import ./needs { Need, is_days_of }
 import ./outcome { Deferred, Manifest, Plan, Shortage, Supply, Turn, times_chosen }
@@ -20,7 +20,10 @@ pub fn plan(request: Request) -> Plan fails Problem {
   claim if succeeds { result.has_safe_trucks(request) }
   claim if succeeds { result.keeps_sets_whole(request) }
   claim if succeeds { result.lists_each_pallet_once(request) }
-  claim if succeeds { serves_fewest_days_first(result.turns, request) }
+  claim if succeeds {
+    serves_fewest_days_first(result.turns, result.manifests, request)
+  }
+
   claim if succeeds { result.carries_what_was_chosen() }
   claim if succeeds { result.defers_nothing_that_fits(request) }
   claim if succeeds { result.gives_true_reasons(request) }
@@ -46,7 +49,7 @@ fn fill(edit loading: Loading) -> List<Turn> {
   proved require validation.is_valid(loading.request)
   claim identical(loading.request, old loading.request)
   claim loading.is_full()
-  claim serves_fewest_days_first(result, loading.request)
+  claim is_fair_as_loaded(result, loading)
   claim every id: Text {
     loading.times_aboard(id) == (old loading).times_aboard(id) + times_chosen(result, id)
   }
@@ -61,7 +64,7 @@ fn fill(edit loading: Loading) -> List<Turn> {
 
     // The queue's figures stay true, so the turns that it gives are fair.
     invariant queue.is_in_step(loading)
-    invariant serves_fewest_days_first(turns, loading.request)
+    invariant is_fair_as_loaded(turns, loading)
 
     spec before = loading
     spec queue_before = queue
@@ -72,7 +75,7 @@ fn fill(edit loading: Loading) -> List<Turn> {
       proof stays_in_step(queue_before, before, queue, loading, choice.item)
       turn = turn_for(loaded, choice.need)
       proof turn_is_fair(queue_before, before, choice, turn)
-      proof stays_fair(turns, turn, choice.item, before)
+      proof stays_fair(turns, turn, choice.item, before, loading)
       turns.push(turn)
     } else {
       queue.pass_over(choice.item)

@@ -32,9 +32,23 @@ proof fn turn_is_fair(queue: Queue, loading: Loading, choice: Choice, turn: Turn
   }
 }
 
-// A fair turn can follow those that loaded what's aboard.
-proof fn stays_fair(earlier: [Turn], turn: Turn, item: Int, before: Loading) {
-  require serves_fewest_days_first(earlier, before.request), is_fair(turn, item, before)
+// Says that the turns are fair by any manifests that leave what's aboard where it is.
+spec fn is_fair_as_loaded(turns: [Turn], loading: Loading) -> Bool {
+  every manifests: List<Manifest> {
+    if rides_as_listed(loading, manifests) {
+      serves_fewest_days_first(turns, manifests, loading.request)
+    }
+  }
+}
+
+// A fair turn can follow those that loaded what's aboard, if none of that moves.
+proof fn stays_fair(earlier: [Turn], turn: Turn, item: Int, before: Loading, after: Loading) {
+  require is_fair_as_loaded(earlier, before), is_fair(turn, item, before)
   require every id: Text { before.times_aboard(id) == times_chosen(earlier, id) }
-  claim serves_fewest_days_first(earlier + [turn], before.request)
+  require after.has_same_cargo(before)
+  require every other, cargo in before.cargo {
+    cargo.truck is none or after.cargo[other].truck == cargo.truck
+  }
+
+  claim is_fair_as_loaded(earlier + [turn], after)
 }
