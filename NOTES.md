@@ -11,11 +11,10 @@ SPEC.md leaves these open. Each is followed by what the program does today.
 - **What is an aid group's share?** Need comes first, and no group has a quota. Where need doesn't
   decide, the group with the least weight aboard goes next.
 - **Is it acceptable that the packing isn't always the best possible?** It's assumed so, since no method
-  is both exact and quick. The search missed nothing in 20,000 random requests for two to four trucks. But in
-  34 of 80 for eight, the finished manifests show that cargo that was passed over had room at its turn, and
-  other misses wouldn't show. `max_steps` in src/convoy/repacking.stet trades time for this.
-- **When such a miss comes to light, should later cargo come off to mend it?** It doesn't today, since rule 6
-  says that what's loaded is never given up.
+  is both exact and quick. A miss can leave cargo behind that some other arrangement had room for. The search
+  missed nothing in 40,000 random requests of up to ten pallets. But one that's twenty times as long found
+  more room in 40 of 5,000 requests for two to four trucks and up to 22 pallets, and in 8 of 40 for eight trucks.
+  `max_steps` in src/convoy/repacking.stet trades time for this.
 
 ## Rules that must always hold
 1. No truck is over its weight limit or its pallet limit.
@@ -24,8 +23,8 @@ SPEC.md leaves these open. Each is followed by what the program does today.
 4. A dependent set travels whole, on one truck, or stays behind whole.
 5. Every requested pallet appears exactly once, on a manifest or deferred with a true reason, and
    nothing is deferred that a truck could still take.
-6. The town with the fewest days of an essential left gets the first chance at the room that remains,
-   and what's loaded for it is never given up for another town.
+6. The town with the fewest days of an essential left gets the first chance at the room that remains.
+   Nothing is left behind, or chosen late, that could ride in place of cargo whose turn came after its own.
 7. A town is never shown as having more days of supply than it will have.
 
 ## Other rules
@@ -35,7 +34,8 @@ SPEC.md leaves these open. Each is followed by what the program does today.
   convoy's average weight for its pallet spaces if that's more. A tie goes to the aid group with the least
   weight aboard, and then to the one listed first. A set from several groups counts as the least served one's.
 - A town whose cargo doesn't fit holds up nobody: its smaller cargo is tried, and then the next town's.
-- Cargo that was passed over gets its place back if later moves leave room for it, so its turn can come late.
+- If later moves show that cargo that was passed over had room, it gets its turn after all, and the turns after
+  it are taken afresh. That's the only time that cargo loses its place, and the plan shows only the final turns.
 - There's no target number of days. Cargo that adds no days, such as tents, only gets the room that's left
   after all essentials, with the aid groups taking turns by least weight aboard.
 - A town with no people, or no use for an essential, has no days for it, and cargo for that adds none.

@@ -61,10 +61,11 @@ The claims are on `plan` in [src/convoy/convoy.stet](src/convoy/convoy.stet).
 - No truck is over its weight or pallet limit, carries incompatible goods, or has cargo for a town that it can't reach.
 - A set is whole on one truck, or stays behind whole.
 - Every requested pallet is listed exactly once, just as it was entered, on a manifest or as deferred. No other is listed.
-- Fewest days go first. At each turn, no truck as it stood could have taken cargo for an essential with fewer
-  days left, or for any essential if the turn's cargo adds no days. The days follow from the request and the
-  earlier turns, and the turn shows them truly.
-- The manifests have just what the turns chose, so nothing that's loaded is given up later.
+- Fewest days go first. At each turn, with the earlier turns' cargo where the manifests have it, no truck could
+  have taken cargo for an essential with fewer days left, or for any essential if the turn's cargo adds no days.
+  So no such cargo could ride in place of that turn's. The days follow from the request and the earlier turns,
+  and the turn shows them truly.
+- The manifests have just what the turns chose.
 - No deferred pallet or set could be added to a truck as it's loaded, and its reason is the first that's true of it.
 - Each essential of each town has one line, in order, whose days follow from the town's stock and the
   manifests, rounded down to a hundredth.
@@ -72,12 +73,10 @@ The claims are on `plan` in [src/convoy/convoy.stet](src/convoy/convoy.stet).
 It's also proved that `plan` refuses a request only if it has one of the mistakes in NOTES.md, and never plans one that has.
 
 **Where the proofs stop:**
-- A plan doesn't record which truck the earlier cargo was on at each turn. So the claim on `plan` takes "as it
-  stood" to mean some safe way of stowing that cargo, and not every way.
-- They don't say that the search for room finds any.
+- They don't say that the search for room finds any, so another arrangement might have had room for more.
 - They start at a `Request` and end at a `Plan`, and say nothing of a call that panics or never ends.
 
-**Checked at run time:** each move that the search for room proposes is tested against the trucks' rules
+**Checked at run time:** each load that the search for room proposes is tested against the trucks' rules
 as it's made. A wrong one would stop the program, and not break a rule or lose the cargo. A blank name, a
 pallet of 0 kg or a negative amount is caught as the value is read or built.
 
@@ -91,7 +90,7 @@ pallet of 0 kg or a negative amount is caught as the value is read or built.
 
 **Not promised:** the best packing. When cargo doesn't fit, a bounded search rearranges the trucks to make
 room. It can miss an arrangement on a convoy of any size, and the room may then go to a better-supplied town.
-It misses nothing in the tests' two- and three-truck convoys. With eight trucks misses are common, and
-NOTES.md has the figures.
+It misses nothing in the tests' two- and three-truck convoys, but it does on some with more pallets, and
+with eight trucks misses are common. NOTES.md has the figures.
 
-Eight trucks and 600 pallets take about a second. Forty trucks and 3,000 pallets take up to about a minute.
+Eight trucks and 600 pallets take up to a few seconds. Forty trucks and 3,000 pallets take up to about a minute.

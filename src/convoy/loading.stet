@@ -128,18 +128,16 @@ pub spec fn Loading.delivered(self, town: Text, essential: Text) -> Int {
   })
 }
 
-// Says that all that was aboard still is, though perhaps on another truck, and that only `item` is
-// new.
+// Says that `item` has come aboard, and that nothing else has changed places.
 pub spec fn Loading.has_gained(self, item: Int, before: Loading) -> Bool {
   @has_same_cargo(before)
     and not before.is_aboard(item)
     and @is_aboard(item)
     and every other in 0..@cargo.size {
-      other == item or @is_aboard(other) == before.is_aboard(other)
+      other == item or @cargo[other].truck == before.cargo[other].truck
     }
 }
 
-// Moving cargo between trucks changes no total, so only the new consignment does.
 pub proof fn totals_grow(before: Loading, after: Loading, item: Int) {
   require after.has_gained(item, before)
 
@@ -167,6 +165,36 @@ pub proof fn totals_grow(before: Loading, after: Loading, item: Int) {
   }
 }
 
+// What had no place before more was loaded has none afterward.
+pub proof fn room_shrinks(before: Loading, after: Loading, item: Int) {
+  require after.has_gained(item, before)
+  claim every other: Int {
+    if after.has_place_for(other) { before.has_place_for(other) }
+  }
+
+  prove every other: Int, truck: Int {
+    if after.could_take(other, truck) { before.could_take(other, truck) }
+  } by {
+    sum_changes_at(before.cargo, after.cargo, item, each_one => if each_one.truck == truck {
+      each_one.consignment.kg
+    } else {
+      0
+    })
+
+    sum_changes_at(before.cargo, after.cargo, item, each_one => if each_one.truck == truck {
+      each_one.consignment.pallets.size
+    } else {
+      0
+    })
+
+    prove kg_on(before.cargo, truck) <= kg_on(after.cargo, truck)
+    prove count_on(before.cargo, truck) <= count_on(after.cargo, truck)
+    prove every pallet in load_of(before.cargo, truck) {
+      is_among(pallet, load_of(after.cargo, truck))
+    }
+  }
+}
+
 // A sum changes by one term if just one item does, as far as `f` can tell.
 proof fn sum_changes_at(before: [Cargo], after: [Cargo], item: Int, f: fn(Cargo) -> Int) {
   require before.size == after.size, 0 <= item < after.size
@@ -190,12 +218,14 @@ pub spec fn Loading.could_take(self, item: Int, truck: Int) -> Bool {
     )
 }
 
+pub spec fn Loading.has_place_for(self, item: Int) -> Bool {
+  any truck in 0..@holds.size { @could_take(item, truck) }
+}
+
 // Says that no truck could take any of the cargo that's waiting.
 pub spec fn Loading.is_full(self) -> Bool {
   every item, each_one in @cargo {
-    if each_one.truck is none {
-      every truck in 0..@holds.size { not @could_take(item, truck) }
-    }
+    if each_one.truck is none { not @has_place_for(item) }
   }
 }
 
@@ -260,7 +290,7 @@ pub fn Loading.fits(self, item: Size, truck: Size) -> Bool {
 }
 
 pub fn Loading.fits_somewhere(self, item: Size) -> Bool {
-  claim result == any truck in 0..@holds.size { @could_take(item, truck) }
+  claim result == @has_place_for(item)
 
   for truck in 0..@holds.size {
     if @fits(item, truck) { return true }
@@ -272,6 +302,7 @@ pub fn Loading.fits_somewhere(self, item: Size) -> Bool {
 // Puts a waiting consignment on a truck. Returns false, and changes nothing, if it doesn't fit.
 pub fn Loading.load(edit self, item: Size, truck: Size) -> Bool {
   require @cargo[item].truck is none
+  claim if result { @has_gained(item, old self) } else { identical(self, old self) }
 
   if not @fits(item, truck) { return false }
   @cargo[item].truck = truck
@@ -280,15 +311,6 @@ pub fn Loading.load(edit self, item: Size, truck: Size) -> Bool {
   hold.kg += @cargo[item].consignment.kg
   hold.pallet_count += @cargo[item].consignment.pallets.size
   true
-}
-
-pub fn Loading.unload(edit self, item: Size) {
-  truck = @cargo[item].truck else panic("only loaded cargo is unloaded")
-  @cargo[item].truck = none
-  edit hold = @holds[truck]
-  hold.aboard.retain(other => other != item)
-  hold.kg -= @cargo[item].consignment.kg
-  hold.pallet_count -= @cargo[item].consignment.pallets.size
 }
 
 // Lists a truck's pallets in the request's order, but with each set's side by side.

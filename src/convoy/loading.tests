@@ -11,11 +11,12 @@ test "a truck can be filled to the kilogram, and no further" {
 
 test "a set needs a pallet space for each of its pallets" {
   pallets = [water("W"), in_set("well", pallet("P", "pump")), in_set("well", pallet("H", "hoses"))]
-  var loading = Loading(request_for([truck("T", 900, 2)], pallets))
+  request = request_for([truck("T", 900, 2)], pallets)
+  var loading = Loading(request)
   expect loading.load(0, 0)
   expect not loading.load(1, 0)
 
-  loading.unload(0)
+  loading = Loading(request)
   expect loading.load(1, 0)
   expect ids(loading.pallets_on(0)) == "P H" and loading.spare_pallets(0) == 0
 }
@@ -27,9 +28,6 @@ test "incompatible goods don't share a truck, whichever is loaded first" {
   var loading = Loading(request_for(trucks, [water("W"), pallet("F", "fuel")]))
   expect loading.load(first, 0)
   expect not loading.fits(second, 0) and loading.fits(second, 1)
-
-  loading.unload(first)
-  expect loading.load(second, 0)
 }
 
 test "a set whose own goods are incompatible fits nowhere" {

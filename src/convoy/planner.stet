@@ -1,18 +1,14 @@
 // Makes a plan, by loading whatever's turn it is until nothing more fits.
-
-part proofs/turns
-
-import ./consignment { Consignment }
-import ./fairness { could_help, is_fair, is_lowest, rides_as_listed, serves_fewest_days_first }
-import ./loading { Loading, load_of, totals_grow }
+import ./draft { Draft }
+import ./fairness { rides_as_listed, serves_fewest_days_first }
+import ./loading { Loading, load_of }
 import ./needs { Need, is_days_of }
-import ./outcome { Deferred, Manifest, Plan, Shortage, Supply, Turn, times_chosen }
-import ./priority { Choice, Queue, stays_in_step }
+import ./outcome { Deferred, Manifest, Plan, Supply }
 import ./reasons
 import ./repacking { Repacker }
 import ./request { Request }
 import ./rules { can_carry, has_whole_sets, is_among, supplied, times_listed }
-import ./stowing
+import ./stowing { best_truck }
 import ./validation { Problem }
 
 pub fn plan(request: Request) -> Plan fails Problem {
@@ -30,8 +26,8 @@ pub fn plan(request: Request) -> Plan fails Problem {
   claim if succeeds { result.shows_true_days(request) }
 
   validation.validate(request)
-  var loading = Loading(request)
-  turns = fill(edit loading)
+  finished = fill(Draft(request))
+  loading = finished.loading
   manifests = list_manifests(loading)
   supply = needs.list(request).map(need => supply_of(need, manifests))
   deferred = list_deferred(loading)
@@ -41,79 +37,59 @@ pub fn plan(request: Request) -> Plan fails Problem {
       == times_listed(request.pallets, id)
   }
 
-  Plan { manifests, supply, deferred, turns }
+  Plan { manifests, supply, deferred, turns: finished.turns }
 }
 
-fn fill(edit loading: Loading) -> List<Turn> {
-  proved require every cargo in loading.cargo { cargo.truck is none }
-  proved require validation.is_valid(loading.request)
-  claim identical(loading.request, old loading.request)
-  claim loading.is_full()
-  claim is_fair_as_loaded(result, loading)
-  claim every id: Text {
-    loading.times_aboard(id) == (old loading).times_aboard(id) + times_chosen(result, id)
-  }
+// Where a consignment fits on no truck, other cargo changes trucks if that makes room. Otherwise an
+// early choice of truck could shut out a town that's running dry while other trucks stand half
+// empty.
+//
+// This ends, since a reload either keeps all the turns and adds one, or gives one of them to cargo
+// that ranks higher and keeps those before it.
+fn fill(empty: Draft) -> Draft {
+  claim identical(result.loading.request, empty.loading.request)
+  claim result.loading.is_full()
 
-  repacker = Repacker(loading)
-  var queue = Queue(loading), turns = List<Turn>()
-  while queue.next(loading) is some(choice) {
-    // What's aboard is just what the turns have chosen.
-    invariant every id: Text {
-      loading.times_aboard(id) == (old loading).times_aboard(id) + times_chosen(turns, id)
-    }
-
-    // The queue's figures stay true, so the turns that it gives are fair.
-    invariant queue.is_in_step(loading)
-    invariant is_fair_as_loaded(turns, loading)
-
-    spec before = loading
-    spec queue_before = queue
-    if stowing.stow(edit loading, repacker, choice.item) {
-      loaded = loading.cargo[choice.item].consignment
-      queue.record_loaded(loaded)
-      proof totals_grow(before, loading, choice.item)
-      proof stays_in_step(queue_before, before, queue, loading, choice.item)
-      turn = turn_for(loaded, choice.need)
-      proof turn_is_fair(queue_before, before, choice, turn)
-      proof stays_fair(turns, turn, choice.item, before, loading)
-      turns.push(turn)
+  repacker = Repacker(empty.loading)
+  var so_far = copy empty
+  while so_far.next() is some(choice) {
+    if best_truck(so_far.loading, choice.item) is some(truck) {
+      so_far.take_turn(choice, truck)
+    } else if repacker.arrange_with(so_far.loading, choice.item) is some(arrangement) {
+      so_far = reload(empty, arrangement)
     } else {
-      queue.pass_over(choice.item)
+      so_far.pass_over(choice.item)
     }
   }
 
-  turns
+  so_far
 }
 
-// Says that the turn truly shows what was loaded, and the need that it was chosen for.
-spec fn describes(turn: Turn, loaded: Consignment, chosen_for: Need?) -> Bool {
-  turn.pallet_ids == loaded.pallets.map(pallet => Text(pallet.id))
-    and turn.town == loaded.pallets[0].town
-    and if chosen_for is some(need) {
-      turn.shortage is some(shortage)
-        and shortage.essential == need.essential
-        and is_days_of(shortage.days_left, need.stock.units, need.daily_use.units)
+// Takes the turns again from the first, with the cargo on its new trucks. That may show room that
+// an earlier search missed. Then it stops there, so that the cargo that was passed over has its
+// turn after all.
+fn reload(empty: Draft, arrangement: [List<Size>]) -> Draft {
+  claim identical(result.loading.request, empty.loading.request)
+
+  turn_count = arrangement.sum(items => items.size)
+  var so_far = copy empty
+  while so_far.turns.size < turn_count {
+    choice = so_far.next() else panic("cargo that has a place gets a turn")
+    if arrangement.find_where(items => items.has(choice.item)) is some(truck) {
+      so_far.take_turn(choice, truck)
+    } else if so_far.loading.fits_somewhere(choice.item) {
+      break
     } else {
-      turn.shortage is none
+      so_far.pass_over(choice.item)
     }
-}
-
-fn turn_for(loaded: Consignment, chosen_for: Need?) -> Turn {
-  claim describes(result, loaded, chosen_for)
-  claim every id: Text {
-    result.pallet_ids.count_of(id) == times_listed(loaded.pallets, id)
   }
 
-  shortage = chosen_for.map(need => Shortage {
-    essential: need.essential,
-    days_left: need.days_left() else panic("only an essential that's used gets a turn"),
-  })
-
-  Turn { pallet_ids: loaded.pallets.map(pallet => pallet.id), town: loaded.town(), shortage }
+  so_far
 }
 
 fn list_manifests(loading: Loading) -> List<Manifest> {
   claim result.size == loading.holds.size
+  claim rides_as_listed(loading, result)
   claim every at, manifest in result {
     identical(manifest.truck, loading.request.trucks[at])
       and identical(manifest.pallets, load_of(loading.cargo, at))

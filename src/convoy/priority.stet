@@ -1,7 +1,7 @@
 // Decides whose turn it is: always the town with the fewest days left of something that can still
 // be sent, and only then cargo that supplies no essential.
 import ./consignment { Consignment }
-import ./loading { Loading, totals_grow }
+import ./loading { Loading, room_shrinks, totals_grow }
 import ./needs { Need }
 import ./request { Amount, Town, Truck }
 import ./rules { daily_use_of, supplied }
@@ -64,7 +64,7 @@ pub spec fn Demand.has_right_offers(self, loading: Loading) -> Bool {
 
 pub fn Queue.new(loading: Loading) -> Queue {
   proved require every cargo in loading.cargo { cargo.truck is none }
-  claim result.is_in_step(loading)
+  claim result.is_in_step(loading) and result.overlooks_nothing(loading)
 
   kg_per_space = average_kg_per_space(loading.request.trucks)
   var demands = List<Demand>()
@@ -103,18 +103,21 @@ fn average_kg_per_space(trucks: [Truck]) -> Int {
   if spaces == 0 { 0 } else { trucks.sum(truck => Int(truck.max_kg)) / spaces }
 }
 
-// Says that a consignment may be chosen. One that was passed over gets its place back if cargo has
-// since been moved in a way that leaves room for it.
 pub spec fn Queue.may_choose(self, loading: Loading, item: Int) -> Bool {
-  not loading.is_aboard(item)
-    and (@is_passed_over.get(item) == false
-      or any truck in 0..loading.holds.size { loading.could_take(item, truck) })
+  not loading.is_aboard(item) and @is_passed_over.get(item) == false
 }
 
-pub fn Queue.is_open(self, loading: Loading, item: Size) -> Bool {
+// Says that no truck could take anything that was passed over.
+pub spec fn Queue.overlooks_nothing(self, loading: Loading) -> Bool {
+  @is_passed_over.size == loading.cargo.size and every item, is_passed_over in @is_passed_over {
+    if is_passed_over { not loading.has_place_for(item) }
+  }
+}
+
+fn Queue.is_open(self, loading: Loading, item: Size) -> Bool {
   claim result == @may_choose(loading, item)
 
-  loading.cargo[item].truck is none and (not @is_passed_over[item] or loading.fits_somewhere(item))
+  loading.cargo[item].truck is none and not @is_passed_over[item]
 }
 
 // Says that the choice is waiting, and that no town waits behind it with fewer days left, or
@@ -133,6 +136,8 @@ pub spec fn Queue.puts_first(self, choice: Choice, loading: Loading) -> Bool {
 
 // Returns the consignment to try next, or none when there's nothing left to try.
 pub fn Queue.next(self, loading: Loading) -> Choice? {
+  proved require @overlooks_nothing(loading)
+
   // It only gives up when no truck could take anything more.
   claim if result is none { loading.is_full() }
   claim if result is some(choice) { @puts_first(choice, loading) }
@@ -153,6 +158,7 @@ pub fn Queue.next(self, loading: Loading) -> Choice? {
 
 // Returns the position of the most urgent demand that has an open offer.
 fn Queue.most_urgent(self, loading: Loading) -> Size? {
+  proved require @overlooks_nothing(loading)
   claim if result is none {
     every demand in @demands {
       every offer in demand.offers { not @may_choose(loading, offer.item) }
@@ -211,12 +217,14 @@ fn Queue.group_kg(self, loading: Loading, item: Size) -> Int {
 
 // Says that the demands are as they were before, but with what's loaded added to their stocks.
 pub spec fn Queue.has_recorded(self, loaded: Consignment, before: Queue) -> Bool {
-  @demands.size == before.demands.size and every at, demand in @demands {
-    was = before.demands[at]
-    identical(demand, Demand { ..was, need: Need { ..was.need, stock: demand.need.stock } })
-      and demand.need.stock.units
-        == was.need.stock.units + supplied(loaded.pallets, was.need.town, was.need.essential)
-  }
+  @is_passed_over == before.is_passed_over
+    and @demands.size == before.demands.size
+    and every at, demand in @demands {
+      was = before.demands[at]
+      identical(demand, Demand { ..was, need: Need { ..was.need, stock: demand.need.stock } })
+        and demand.need.stock.units
+          == was.need.stock.units + supplied(loaded.pallets, was.need.town, was.need.essential)
+    }
 }
 
 pub proof fn stays_in_step(
@@ -228,8 +236,10 @@ pub proof fn stays_in_step(
 ) {
   require queue.is_in_step(loading), next_loading.has_gained(item, loading)
   require next_queue.has_recorded(next_loading.cargo[item].consignment, queue)
-  claim next_queue.is_in_step(next_loading)
+  require queue.overlooks_nothing(loading)
+  claim next_queue.is_in_step(next_loading) and next_queue.overlooks_nothing(next_loading)
 
+  room_shrinks(loading, next_loading, item)
   totals_grow(loading, next_loading, item)
   prove every demand in next_queue.demands { demand.has_right_offers(next_loading) }
 }

@@ -66,7 +66,7 @@ test "where need doesn't decide, the aid group with the least weight aboard goes
   expect order_for(tents) == "R1 H1 H2 R2"
 }
 
-test "what was passed over is chosen again only once it fits" {
+test "what was passed over isn't chosen again" {
   var loading = Loading(request_for([truck("T", 100, 1)], [water("A"), water("B", "Brill")]))
   var queue = Queue(loading)
   expect loading.load(1, 0)
@@ -74,7 +74,4 @@ test "what was passed over is chosen again only once it fits" {
 
   queue.pass_over(0)
   expect queue.next(loading) is none
-
-  loading.unload(1)
-  expect queue.next(loading)?.item == 0
 }

@@ -1,5 +1,5 @@
 // Searches for a way to rearrange the trucks so that they take one more consignment. It works on
-// its own copy of the figures, and only proposes: the Loading still tests each move that's made.
+// its own copy of the figures, and only proposes: the Loading still tests each load that's made.
 //
 // Trying every arrangement could take years, so this is a guided ejection search, as used in
 // vehicle routing. A consignment that fits nowhere pushes others off a truck, and those then look

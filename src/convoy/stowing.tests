@@ -1,12 +1,15 @@
-import ./request { Pallet, Truck }
-import ./samples { ids, in_set, pallet, request_for, truck, water }
+import ./planner
+import ./request { Pallet, Request, Truck }
+import ./samples { ids, in_set, pallet, request_for, town, truck, water }
 
-// Stows the pallets in order, and returns each truck's ids.
+// Returns each truck's ids. The pallets are made to add no days, so that they're chosen in order.
 fn stowed(trucks: [Truck], pallets: [Pallet]) -> List<Text> {
-  var loading = Loading(request_for(trucks, pallets))
-  repacker = Repacker(loading)
-  for item in 0..loading.cargo.size { _ = stow(edit loading, repacker, item) }
-  List.filled_by(trucks.size, at => ids(loading.pallets_on(at)))
+  request = Request {
+    ..request_for(trucks, pallets.map(sent => Pallet { ..sent, supplies: Map() })),
+    towns: ["Arden", "Brill", "Corve", "Dunn"].map(name => town(name, 0)),
+  }
+
+  planner.plan(request).manifests.map(manifest => ids(manifest.pallets))
 }
 
 test "a truck that reaches more towns is kept for them" {

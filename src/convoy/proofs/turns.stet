@@ -1,6 +1,6 @@
-// The lemmas by which the planner's loop keeps its turns fair.
+// The lemmas by which a draft keeps its turns fair.
 
-part of planner
+part of draft
 
 // What's most urgent by the queue's figures is most urgent by the request's.
 proof fn turn_is_fair(queue: Queue, loading: Loading, choice: Choice, turn: Turn) {
@@ -41,14 +41,10 @@ spec fn is_fair_as_loaded(turns: [Turn], loading: Loading) -> Bool {
   }
 }
 
-// A fair turn can follow those that loaded what's aboard, if none of that moves.
+// A fair turn can follow those that loaded what's aboard.
 proof fn stays_fair(earlier: [Turn], turn: Turn, item: Int, before: Loading, after: Loading) {
   require is_fair_as_loaded(earlier, before), is_fair(turn, item, before)
   require every id: Text { before.times_aboard(id) == times_chosen(earlier, id) }
-  require after.has_same_cargo(before)
-  require every other, cargo in before.cargo {
-    cargo.truck is none or after.cargo[other].truck == cargo.truck
-  }
-
+  require after.has_gained(item, before)
   claim is_fair_as_loaded(earlier + [turn], after)
 }
