@@ -17,6 +17,11 @@ test "a truck that reaches more towns is kept for them" {
   expect stowed(trucks, [water("A"), water("B", "Brill")]) == ["B", "A"]
 }
 
+test "a town that's named twice counts once among those that a truck reaches" {
+  trucks = [truck("4x4", 900, 1), truck("lorry", 900, 1, "Arden Arden")]
+  expect stowed(trucks, [water("A")]) == ["", "A"]
+}
+
 test "a town's cargo is kept on one truck while there's room" {
   pallets = [water("A1"), water("B1", "Brill"), water("A2"), water("A3"), water("A4")]
   expect stowed([truck("T1", 900, 3), truck("T2", 900, 3)], pallets) == ["A1 A2 A3", "B1 A4"]
