@@ -227,6 +227,26 @@ test "one truck is loaded exactly as the model does it" (seed: Int) {
   expect convoy.plan(request).turns.map(turn => turn.pallet_ids) == model_turns(request)
 }
 
+// Returns the same items in another order, with some of them twice.
+fn restated<T: Copy + Owned>(items: [T], edit rng: random.Rng) -> List<T> {
+  var again = items + items.filter(_ => rng.chance(0.5))
+  rng.shuffle(edit again)
+  again
+}
+
+test "order and repeats in a truck's towns or the incompatible pairs change nothing" (seed: Int) {
+  request = random_request(seed, 2 + seed.floor_mod(3), each(alike, mixed))
+  var other = copy request, rng = random.new(seed)
+  for edit truck in other.trucks { truck.reaches = restated(truck.reaches, edit rng) }
+  other.incompatible = restated(request.incompatible, edit rng)
+    .map(((first, second)) => if rng.chance(0.5) { (second, first) } else { (first, second) })
+
+  // A manifest shows its truck as it was entered.
+  var plan = convoy.plan(other)
+  for at, truck in request.trucks { plan.manifests[at].truck = truck }
+  expect plan == convoy.plan(request)
+}
+
 // The search isn't promised to find every arrangement, so this has fixed seeds. They show that it
 // misses none in ordinary small cases.
 test "small convoys leave nothing behind that any arrangement had room for" {
