@@ -47,7 +47,7 @@ SPEC.md leaves these open. Each is followed by what the program does today.
 - Names are matched exactly, with their case. A request is refused at its first mistake: an unknown field, a
   blank or repeated name, a town, goods or essential that isn't listed, a pallet of 0 kg, a negative amount,
   goods incompatible with themselves, a set for two towns, or a set of one, which is likely a misspelling.
-- A town may be named twice in a truck's `reaches`, and a pair twice in `incompatible`.
+- A town may be named twice in a truck's `reaches`, and a pair twice in `incompatible`. Each counts once.
 - Weights, pallet limits and populations have to fit in 32 bits. A town's daily use, and its stock and days if
   all that's requested arrived, have to fit in 64 bits, which allows about nine trillion units.
 - The same request always gets the same plan.

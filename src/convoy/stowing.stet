@@ -23,7 +23,7 @@ pub fn best_truck(loading: Loading, item: Size) -> Size? {
   fitting.min_by(
     truck => (
       not loading.holds[truck].aboard.any(other => loading.cargo[other].consignment.town() == town),
-      loading.request.trucks[truck].reaches.size,
+      Set.of(loading.request.trucks[truck].reaches).size,
       loading.holds[truck].pallet_count,
     )
   )
