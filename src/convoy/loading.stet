@@ -145,12 +145,6 @@ pub proof fn totals_grow(before: Loading, after: Loading, item: Int) {
 
   claim every id: Text {
     after.times_aboard(id) == before.times_aboard(id) + times_listed(added, id)
-  } by {
-    sum_changes_at(before.cargo, after.cargo, item, each_one => if each_one.truck is none {
-      0
-    } else {
-      times_listed(each_one.consignment.pallets, id)
-    })
   }
 
   claim every town: Text, essential: Text {
