@@ -1,20 +1,7 @@
 # Notes
 
 ## Open questions
-SPEC.md leaves these open. Each is followed by what the program does today.
-
-- **May a dependent set be spread over several trucks?** No. It rides on one truck, so a truck that's
-  turned back can't leave a town with a pump and no hoses. A set that no single truck can carry, or
-  whose own goods are incompatible, is deferred with that reason.
-- **Is daily use for a person or for the whole town?** For a person. It's multiplied by the population.
-- **May one truck serve several towns?** Yes, any that it can reach. Routes and travel times aren't planned.
-- **What is an aid group's share?** Need comes first, and no group has a quota. Where need doesn't
-  decide, the group with the least weight aboard goes next.
-- **Is it acceptable that the packing isn't always the best possible?** It's assumed so, since no method
-  is both exact and quick. A miss can leave cargo behind that some other arrangement had room for. The search
-  missed nothing in 40,000 random requests of up to ten pallets. But one that's twenty times as long found
-  more room in 40 of 5,000 requests for two to four trucks and up to 22 pallets, and in 8 of 40 for eight trucks.
-  `max_steps` in src/convoy/repacking.stet trades time for this.
+None.
 
 ## Rules that must always hold
 1. No truck is over its weight limit or its pallet limit.
@@ -26,8 +13,18 @@ SPEC.md leaves these open. Each is followed by what the program does today.
 6. The town with the fewest days of an essential left gets the first chance at the room that remains.
    Nothing is left behind, or chosen late, that could ride in place of cargo whose turn came after its own.
 7. A town is never shown as having more days of supply than it will have.
+8. No truck is sent on more stops or minutes than it's allowed, or through a town that it can't reach.
+9. A run's times are true, and it unloads every pallet aboard once, at its own town.
+
+Rules 1 to 7 hold with roads too. There a truck could take cargo only if its run allows it.
 
 ## Other rules
+- A set is never spread over several trucks. One that no single truck can carry, or whose own goods are
+  incompatible, is deferred with that reason.
+- Daily use is for a person, and is multiplied by the population.
+- Aid groups have no quota. Where need doesn't decide, the group with the least weight aboard goes next.
+- The packing needn't be the best. Cargo changes trucks to free weight, space, stops and time, but the search for
+  such moves may miss on a large convoy.
 - All essentials count alike: one day of water left is as urgent as one day of food. Days are compared exactly.
 - Of two equally short towns, the one with more people goes first, and then the town or essential listed first.
 - A need gets the pallet or set that adds the most for the room it takes. Its room is its weight, or the
@@ -42,8 +39,8 @@ SPEC.md leaves these open. Each is followed by what the program does today.
 - What a pallet or a set supplies counts in full and at once, so enter a pump as the water it's expected to give.
 - Cargo goes on a truck that already stops at its town if there's one with room. Making room may add stops.
 - Incompatibility works both ways, and goes by a pallet's `goods`, not by what it `supplies`.
-- The reason given is the first that applies of `unreachable`, `incompatible_set`, `too_big`,
-  `incompatible_load` and `no_room`. All of a set's pallets get the set's reason.
+- The reason given is the first that applies of `unreachable`, `incompatible_set`, `too_big`, `too_far`,
+  `run_full`, `incompatible_load` and `no_room`. All of a set's pallets get the set's reason.
 - Names are matched exactly, with their case. A request is refused at its first mistake: an unknown field, a
   blank or repeated name, a town, goods or essential that isn't listed, a pallet of 0 kg, a negative amount,
   goods incompatible with themselves, a set for two towns, or a set of one, which is likely a misspelling.
@@ -51,3 +48,24 @@ SPEC.md leaves these open. Each is followed by what the program does today.
 - Weights, pallet limits and populations have to fit in 32 bits. A town's daily use, and its stock and days if
   all that's requested arrived, have to fit in 64 bits, which allows about nine trillion units.
 - The same request always gets the same plan.
+
+### With roads
+- A request gives `depot`, `roads` and every truck's `max_stops`, `max_minutes` and `minutes_per_stop`, or none of
+  them. Without them, a truck serves any towns that it reaches, and no run is planned. An empty `roads` counts as
+  given, and then no town can be reached.
+- `max_stops` is 1 to 6. Minutes are whole, not negative, and fit in 32 bits.
+- These are refused too, by the truck, road or depot at fault: some of the five fields without the rest, a figure
+  out of range, a depot named like a town, and a road that takes 0 minutes, has an unlisted end, joins a place to
+  itself or repeats a pair of places in either direction.
+- A truck leaves the depot at minute 0, stops once at each town that it has cargo for, spends `minutes_per_stop`
+  there, and returns. Roads are two-way. Between stops it takes the quickest way that passes only through the
+  depot and towns in its `reaches`. Passing through isn't a stop.
+- A town that a truck has no such way to counts as one that it can't reach.
+- The stops go in the order that gets the truck home soonest. A tie goes to the least sum of arrival times, and
+  then to the town listed first in `towns`, at the first stop that differs.
+- A truck can take cargo only if its run then keeps within `max_stops` and `max_minutes`. Exactly at a limit is allowed.
+- `too_far` means that no truck that reaches the town and is big enough has time to go there alone.
+- `run_full` means that a truck that reaches the town has room and no incompatible goods, and only its run
+  prevents it. That may be a truck that hasn't time to go there even alone, if another one has.
+- The report lists a truck's pallets for loading, last stop first, and then its run. An idle truck's run has
+  0 minutes and no stops. In JSON, a manifest's `pallets` are in the same order as without roads.
