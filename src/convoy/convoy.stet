@@ -16,6 +16,7 @@ import ./validation
 pub type Request = request.Request
 pub type Town = request.Town
 pub type Essential = request.Essential
+pub type Road = request.Road
 pub type Truck = request.Truck
 pub type Pallet = request.Pallet
 pub type Name = request.Name

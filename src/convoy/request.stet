@@ -12,13 +12,28 @@ pub data Request {
   goods: List<Name>,  // Every kind of goods, so that a misspelling can't hide an incompatibility.
   incompatible: List<(Name, Name)> = [],
   towns: List<Town>,
+  // Runs are planned only with a depot, roads and each truck's limits for them.
+  depot: Name? = none,
+  roads: List<Road>? = none,
   trucks: List<Truck>,
   pallets: List<Pallet>,
 }
 
 pub data Town { name: Name, population: u32, essentials: Map<Text, Essential> = Map() }
 pub data Essential { stock: Amount, daily_use_per_person: Amount }
-pub data Truck { name: Name, max_kg: u32, max_pallets: u32, reaches: List<Name> }
+
+// A road is two-way, and each end is a town or the depot.
+pub data Road { from: Name, to: Name, minutes: u32 }
+
+pub data Truck {
+  name: Name,
+  max_kg: u32,
+  max_pallets: u32,
+  reaches: List<Name>,
+  max_stops: u32? = none,
+  max_minutes: u32? = none,
+  minutes_per_stop: u32? = none,
+}
 
 pub data Pallet {
   id: Name,
@@ -37,8 +52,32 @@ pub Pallet is Json
 // Reads a request from JSON. A misspelled field is refused, since skipping one such as `set` or
 // `incompatible` would silently drop a rule.
 pub fn Request.from_json(source: [u8]) -> Request fails json.Error {
-  json.decode_strict<Request>(source)
+  json.decode_strict<Request>(source) catch mistake {
+    owner = owner_of_figure(mistake.path, source) else fail mistake
+    fail json.Error { ..mistake, path: "{mistake.path} of {owner}" }
+  }
 }
+
+// Names the truck or the road, if a path such as `roads[2].minutes` leads to a figure for runs.
+fn owner_of_figure(path: Str, source: [u8]) -> Text? {
+  (list, some(rest)) = path.cut('[') else return none
+  (position, some(field)) = rest.cut_text("].") else return none
+  document = json.parse(source) catch _ { return none }
+  owner = document.at(list).item(try position.to_int())
+  match (list, field) {
+    ("trucks", "max_stops" | "max_minutes" | "minutes_per_stop") =>
+      "truck '{try owner.at("name").as_text()}'"
+    ("roads", "minutes") => road_name(try owner.at("from").as_text(), try owner.at("to").as_text())
+    else => none
+  }
+}
+
+pub spec fn Road.joins(self, a: Text, b: Text) -> Bool {
+  (@from == a and @to == b) or (@from == b and @to == a)
+}
+
+pub fn Road.name(self) -> Text { road_name(@from, @to) }
+fn road_name(from: Str, to: Str) -> Text { "the road from '{from}' to '{to}'" }
 
 // Returns what this pallet adds to a town's stock of an essential.
 pub fn Pallet.amount_for(self, town: Str, essential: Str) -> Amount {

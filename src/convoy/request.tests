@@ -45,3 +45,14 @@ test "a value that's out of range is refused, with its place" {
   expect error_after("9000", "-1").starts_with("trucks[0].max_kg: ")
   expect error_after("7.5", "0.0000001").contains("daily_use_per_person")
 }
+
+test "a figure for runs that can't be read is refused by its truck or road" {
+  figure = each("-1", "4294967296", "99999999999999999999", "1.5")
+  field = each("max_stops", "max_minutes", "minutes_per_stop")
+  expect error_after(`"name": "T1"`, `"` + field + `": ` + figure + `, "name": "T1"`)
+    .starts_with("trucks[0].{field} of truck 'T1': must be ")
+
+  roads = `"roads": [{"minutes": ` + figure + `, "from": "Base", "to": "Arden"}], "trucks"`
+  expect error_after(`"trucks"`, roads)
+    .starts_with("roads[0].minutes of the road from 'Base' to 'Arden': must be ")
+}

@@ -1,5 +1,5 @@
 // Short ways to write the parts of a request, for all the tests.
-import ./request { Amount, Essential, Kilograms, Pallet, Request, Town, Truck }
+import ./request { Amount, Essential, Kilograms, Pallet, Request, Road, Town, Truck }
 
 // Returns a town of 100 people who use 1 unit of water a day each.
 pub fn town(name: Str, water: Amount) -> Town {
@@ -32,6 +32,22 @@ pub fn request_for(trucks: [Truck], pallets: [Pallet]) -> Request {
     trucks: copy trucks,
     pallets: copy pallets,
   }
+}
+
+pub fn limited(plain: Truck, max_stops: u32, max_minutes: u32, minutes_per_stop: u32 = 0) -> Truck {
+  Truck { ..plain, max_stops, max_minutes, minutes_per_stop }
+}
+
+// Gives the request a depot named Base, and roads that are written as "Base Arden 30, Arden Brill
+// 5".
+pub fn with_roads(request: Request, written: Str) -> Request {
+  var roads = List<Road>()
+  for road in written.split(',') {
+    [from, to, minutes] = road.words().list() else panic("a road has two ends and its minutes")
+    roads.push(Road { from, to, minutes: u32(minutes.to_int() else panic("minutes are a number")) })
+  }
+
+  Request { ..request, depot: "Base", roads }
 }
 
 pub fn ids(pallets: [Pallet]) -> Text { pallets.map(each_pallet => each_pallet.id).join(" ") }

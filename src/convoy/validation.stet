@@ -1,7 +1,10 @@
 // Refuses a request whose parts don't agree. Most of these are typing mistakes that would otherwise
 // give a plan that looks right, with a set split or a town passed over.
-import ./request { Essential, Pallet, Request, Town }
+import ./request { Essential, Pallet, Request, Road, Town, Truck }
 import ./rules { supplied, times_listed }
+
+// A run's order is found by trying them all, so a higher limit would need another method.
+const most_stops = 6
 
 pub type Problem =
   | repeated(kind: Text, name: Text)
@@ -13,6 +16,13 @@ pub type Problem =
   | set_of_one(set: Text)
   | set_for_two_towns(set: Text)
   | too_large(town: Text, essential: Text)
+  | missing_for_runs(owner: Text, field: Text)
+  | stops_out_of_range(truck: Text)
+  | depot_is_a_town(depot: Text)
+  | unknown_place(road: Road, place: Text)
+  | road_to_itself(Road)
+  | road_takes_no_time(Road)
+  | repeated_road(Road)
 
 pub Problem is Shown {
   fn text(self) -> Text {
@@ -27,6 +37,14 @@ pub Problem is Shown {
       :set_of_one(set) => "set '{set}' has only one pallet. Is its name misspelled?"
       :set_for_two_towns(set) => "set '{set}' has pallets for different towns"
       :too_large(town, essential) => "the figures for '{essential}' in '{town}' are too large"
+      :missing_for_runs(owner, field) => "{owner} can't be used for runs without '{field}'"
+      :stops_out_of_range(truck) => "truck '{truck}' must have a max_stops from 1 to {most_stops}"
+      :depot_is_a_town(depot) => "the depot '{depot}' is named like a town"
+      :unknown_place(road, place) =>
+        "{road.name()} names '{place}', which isn't the depot or a listed town"
+      :road_to_itself(road) => "{road.name()} joins a place to itself"
+      :road_takes_no_time(road) => "{road.name()} must take at least 1 minute"
+      :repeated_road(road) => "{road.name()} joins the same places as an earlier road"
     }
   }
 }
@@ -36,6 +54,7 @@ pub spec fn is_valid(request: Request) -> Bool {
   has_distinct_names(request)
     and names_only_what_is_listed(request)
     and has_proper_sets(request.pallets)
+    and is_valid_for_runs(request)
     and every town in request.towns {
       every name, essential in town.essentials {
         not name.is_blank() and has_small_figures(town, name, essential, request.pallets)
@@ -90,6 +109,36 @@ spec fn has_small_figures(town: Town, name: Text, essential: Essential, pallets:
     and (daily_use == 0 or 100 * stock / daily_use <= Int.max_value())
 }
 
+// Says that the request gives none of what runs need, or all of it with no mistake.
+spec fn is_valid_for_runs(request: Request) -> Bool {
+  match (request.depot, request.roads) {
+    (none, none) => every truck in request.trucks {
+      truck.max_stops is none and truck.max_minutes is none and truck.minutes_per_stop is none
+    }
+    (some(depot), some(roads)) => has_proper_roads(roads, depot, request.towns)
+      and every town in request.towns { town.name != depot }
+      and every truck in request.trucks { has_run_limits(truck) }
+    else => false
+  }
+}
+
+spec fn has_run_limits(truck: Truck) -> Bool {
+  truck.max_stops is some(stops)
+    and 1 <= stops <= 6
+    and truck.max_minutes is not none
+    and truck.minutes_per_stop is not none
+}
+
+spec fn has_proper_roads(roads: [Road], depot: Text, towns: [Town]) -> Bool {
+  every at, road in roads {
+    road.minutes > 0
+      and road.from != road.to
+      and (road.from == depot or any town in towns { town.name == road.from })
+      and (road.to == depot or any town in towns { town.name == road.to })
+      and every earlier in roads[..at] { not earlier.joins(road.from, road.to) }
+  }
+}
+
 pub fn validate(request: Request) fails Problem {
   claim succeeds == is_valid(request)
   claim if succeeds {
@@ -127,6 +176,8 @@ pub fn validate(request: Request) fails Problem {
       }
     }
   }
+
+  validate_for_runs(request)
 }
 
 fn distinct_names(kind: Str, names: [Text]) -> Set<Text> fails Problem {
@@ -181,4 +232,49 @@ fn is_computable(town: Town, name: Str, essential: Essential, pallets: [Pallet])
   }
 
   daily_use == 0 or stock.mul_div(100, daily_use, :down) is not none
+}
+
+fn validate_for_runs(request: Request) fails Problem {
+  claim succeeds == is_valid_for_runs(request)
+
+  depot = request.depot else {
+    if request.roads is not none { fail :missing_for_runs("the roads", "depot") }
+    for truck in request.trucks {
+      if (truck.max_stops else truck.max_minutes else truck.minutes_per_stop) is not none {
+        fail :missing_for_runs("truck '{truck.name}'", "roads")
+      }
+    }
+
+    return
+  }
+
+  roads = request.roads else fail :missing_for_runs("the depot '{depot}'", "roads")
+  if request.towns.any(town => town.name == depot) { fail :depot_is_a_town(depot) }
+  validate_roads(roads, depot, request.towns)
+  for truck in request.trucks { validate_run_limits(truck) }
+}
+
+fn validate_run_limits(truck: Truck) fails Problem {
+  claim succeeds == has_run_limits(truck)
+
+  owner = "truck '{truck.name}'"
+  stops = truck.max_stops else fail :missing_for_runs(owner, "max_stops")
+  if not (1 <= stops <= most_stops) { fail :stops_out_of_range(truck.name) }
+  if truck.max_minutes is none { fail :missing_for_runs(owner, "max_minutes") }
+  if truck.minutes_per_stop is none { fail :missing_for_runs(owner, "minutes_per_stop") }
+}
+
+fn validate_roads(roads: [Road], depot: Text, towns: [Town]) fails Problem {
+  claim succeeds == has_proper_roads(roads, depot, towns)
+
+  var places = Set.of(towns.map(town => Text(town.name))), joined = Set<(Text, Text)>()
+  places.add(depot)
+  for road in roads {
+    if not places.has(road.from) { fail :unknown_place(road, road.from) }
+    if not places.has(road.to) { fail :unknown_place(road, road.to) }
+    if road.from == road.to { fail :road_to_itself(road) }
+    if road.minutes == 0 { fail :road_takes_no_time(road) }
+    if not joined.add((road.from, road.to)) { fail :repeated_road(road) }
+    joined.add((road.to, road.from))
+  }
 }

@@ -1,5 +1,5 @@
 import ./request { Amount }
-import ./samples { in_set, pallet, request_for, town, truck, water }
+import ./samples { in_set, limited, pallet, request_for, town, truck, water, with_roads }
 
 test "a request whose parts agree is accepted, even an empty one" {
   pump = [in_set("well", pallet("P", "pump")), in_set("well", pallet("H", "hoses"))]
@@ -94,4 +94,56 @@ test message {
   :set_of_one("wel")                       => "set 'wel' has only one pallet. Is its name misspelled?"
   :set_for_two_towns("well")               => "set 'well' has pallets for different towns"
   :too_large("Arden", "water")             => "the figures for 'water' in 'Arden' are too large"
+}
+
+fn refusal(request: Request) -> Text {
+  validate(request) catch problem { return problem.text() }
+  "accepted"
+}
+
+const lorry = limited(truck("Lorry", 900, 9), 3, 300, 20)
+const for_runs = with_roads(request_for([lorry], []), "Base Arden 30")
+
+test "the five fields for runs are given together or not at all" {
+  var request = copy for_runs
+  is_given = List.filled_by(5, _ => each(true, false))
+  if not is_given[0] { request.depot = none }
+  if not is_given[1] { request.roads = none }
+  if not is_given[2] { request.trucks[0].max_stops = none }
+  if not is_given[3] { request.trucks[0].max_minutes = none }
+  if not is_given[4] { request.trucks[0].minutes_per_stop = none }
+  expect (refusal(request) == "accepted") == is_given.all(given => given == is_given[0])
+}
+
+test "a missing field for runs is named, with what needs it" {
+  expect refusal(Request { ..for_runs, depot: none })
+    == "the roads can't be used for runs without 'depot'"
+  expect refusal(Request { ..for_runs, roads: none })
+    == "the depot 'Base' can't be used for runs without 'roads'"
+  expect refusal(request_for([lorry], [])) == "truck 'Lorry' can't be used for runs without 'roads'"
+  expect refusal(Request { ..for_runs, trucks: [lorry, truck("Van", 1, 1)] })
+    == "truck 'Van' can't be used for runs without 'max_stops'"
+}
+
+test "a truck has one to six stops, and any minutes that fit in 32 bits" {
+  minutes = each(0, u32.max_value())
+  validate(Request { ..for_runs, trucks: [limited(lorry, each(1, 6), minutes, minutes)] })
+  expect refusal(Request { ..for_runs, trucks: [limited(lorry, each(0, 7), 300)] })
+    == "truck 'Lorry' must have a max_stops from 1 to 6"
+}
+
+test "the depot can't be named like a town" {
+  expect refusal(Request { ..for_runs, depot: "Brill" }) == "the depot 'Brill' is named like a town"
+}
+
+fn refusal_of_roads(written: Str) -> Text { refusal(with_roads(for_runs, written)) }
+
+test refusal_of_roads {
+  "Base Arden 1, Brill Arden 1" => "accepted"
+  "Base Arden 0"                => "the road from 'Base' to 'Arden' must take at least 1 minute"
+  "Ardn Base 5"                 => "the road from 'Ardn' to 'Base' names 'Ardn', which isn't the depot or a listed town"
+  "Arden base 5"                => "the road from 'Arden' to 'base' names 'base', which isn't the depot or a listed town"
+  "Base Base 5"                 => "the road from 'Base' to 'Base' joins a place to itself"
+  "Base Arden 5, Base Arden 6"  => "the road from 'Base' to 'Arden' joins the same places as an earlier road"
+  "Base Arden 5, Arden Base 5"  => "the road from 'Arden' to 'Base' joins the same places as an earlier road"
 }
