@@ -135,7 +135,7 @@ spec fn has_proper_roads(roads: [Road], depot: Text, towns: [Town]) -> Bool {
       and road.from != road.to
       and (road.from == depot or any town in towns { town.name == road.from })
       and (road.to == depot or any town in towns { town.name == road.to })
-      and every earlier in roads[..at] { not earlier.joins(road.from, road.to) }
+      and every earlier in 0..at { not roads[earlier].joins(road.from, road.to) }
   }
 }
 
@@ -269,7 +269,12 @@ fn validate_roads(roads: [Road], depot: Text, towns: [Town]) fails Problem {
 
   var places = Set.of(towns.map(town => Text(town.name))), joined = Set<(Text, Text)>()
   places.add(depot)
-  for road in roads {
+  for at, road in roads {
+    invariant has_proper_roads(roads[..at], depot, towns)
+    invariant every a: Text, b: Text {
+      joined.has((a, b)) == any earlier in 0..at { roads[earlier].joins(a, b) }
+    }
+
     if not places.has(road.from) { fail :unknown_place(road, road.from) }
     if not places.has(road.to) { fail :unknown_place(road, road.to) }
     if road.from == road.to { fail :road_to_itself(road) }
