@@ -11,6 +11,7 @@ import ./outcome
 import ./planner
 import ./reasons
 import ./request
+import ./runs
 import ./validation
 
 pub type Request = request.Request
@@ -27,6 +28,8 @@ pub type Problem = validation.Problem
 
 pub type Plan = outcome.Plan
 pub type Manifest = outcome.Manifest
+pub type Run = runs.Run
+pub type Stop = runs.Stop
 pub type Supply = outcome.Supply
 pub type Days = needs.Days
 pub type Deferred = outcome.Deferred

@@ -1,22 +1,31 @@
 // Keeps track of which consignment is on which truck. Cargo only gets aboard through `load`, which
 // refuses what a truck can't carry, so no way of choosing cargo can break a truck's rules.
 import ./consignment { Consignment }
-import ./request { Pallet, Request }
+import ./request { Name, Pallet, Request }
 import ./rules {
   can_carry, has_no_marked_pair, has_whole_sets, is_among, reaches_all, supplied, times_listed,
   with_its_set,
 }
+import ./runs { Driver }
+import ./ways { place_named }
 
 // `truck` is a position in the request's trucks, or none while the consignment waits.
 pub data Cargo { consignment: Consignment, truck: Size? = none }
 
-// What's on one truck. `aboard` has positions in the Loading's cargo.
-pub data Hold { aboard: List<Size> = [], kg: Int = 0, pallet_count: Int = 0 }
+// What's on one truck. `aboard` has positions in the Loading's cargo, and `stops` has their towns'
+// numbers as places.
+pub data Hold {
+  aboard: List<Size> = [],
+  kg: Int = 0,
+  pallet_count: Int = 0,
+  stops: List<Size> = [],
+}
 
 pub type Loading {
   pub readonly request: Request,
   pub readonly cargo: List<Cargo>,
   pub readonly holds: List<Hold>,
+  pub readonly drivers: Frozen<List<Driver?>>,  // One for each truck, which is none without roads.
 }
   claim @holds.size == @request.trucks.size
 
@@ -229,7 +238,8 @@ pub fn Loading.new(take request: Request) -> Loading {
 
   cargo = consignment.group(request.pallets).map(each_one => Cargo { consignment: each_one })
   holds = List.filled(request.trucks.size, Hold {})
-  Loading { request, cargo, holds }
+  drivers = Frozen.of(request.trucks.map(truck => Driver.of(request, truck)))
+  Loading { request, cargo, holds, drivers }
 }
 
 pub fn Loading.spare_kg(self, truck: Size) -> Int {
@@ -253,7 +263,28 @@ pub fn Loading.is_big_enough(self, item: Size, truck: Size) -> Bool {
 }
 
 pub fn Loading.reaches(self, item: Size, truck: Size) -> Bool {
-  @cargo[item].consignment.pallets.all(pallet => @request.trucks[truck].reaches.has(pallet.town))
+  @cargo[item].consignment.pallets.all(pallet => @reaches_town(truck, pallet.town))
+}
+
+fn Loading.reaches_town(self, truck: Size, town: Name) -> Bool {
+  if not @request.trucks[truck].reaches.has(town) { return false }
+  driver = @drivers[truck] else return true
+  driver.has_way_to(place_named(@request.towns, town))
+}
+
+// Says whether a truck that reaches the consignment's town has a stop and the time left for it.
+fn Loading.run_allows(self, item: Size, truck: Size) -> Bool {
+  driver = @drivers[truck] else return true
+  stops = @stops_with(item, @holds[truck].stops)
+  stops.size == @holds[truck].stops.size or driver.can_serve(stops)
+}
+
+fn Loading.stops_with(self, item: Size, take stops: List<Size>) -> List<Size> {
+  for pallet in @cargo[item].consignment.pallets {
+    stops.push_unique(place_named(@request.towns, pallet.town))
+  }
+
+  stops
 }
 
 // Says whether the goods of two consignments have to be kept apart. They may be the same one.
@@ -281,6 +312,7 @@ pub fn Loading.fits(self, item: Size, truck: Size) -> Bool {
     and @reaches(item, truck)
     and not @clash(item, item)
     and not @holds[truck].aboard.any(other => @clash(item, other))
+    and @run_allows(item, truck)
 }
 
 pub fn Loading.fits_somewhere(self, item: Size) -> Bool {
@@ -299,8 +331,10 @@ pub fn Loading.load(edit self, item: Size, truck: Size) -> Bool {
   claim if result { @has_gained(item, old self) } else { identical(self, old self) }
 
   if not @fits(item, truck) { return false }
+  stops = @stops_with(item, @holds[truck].stops)
   @cargo[item].truck = truck
   edit hold = @holds[truck]
+  hold.stops = stops
   hold.aboard.push(item)
   hold.kg += @cargo[item].consignment.kg
   hold.pallet_count += @cargo[item].consignment.pallets.size

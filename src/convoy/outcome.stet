@@ -6,6 +6,7 @@ import ./request { Amount, Pallet, Request, Town, Truck }
 import ./rules {
   can_carry, essentials_of, has_whole_sets, is_among, supplied, times_listed, with_its_set,
 }
+import ./runs { Run }
 
 pub data Plan {
   manifests: List<Manifest>,  // One for each truck, in the request's order.
@@ -14,7 +15,9 @@ pub data Plan {
   turns: List<Turn>,  // What was chosen, first to last.
 }
 
-pub data Manifest { truck: Truck, kg: Int, pallets: List<Pallet> }
+// It has a `run` just if the request has roads.
+pub data Manifest { truck: Truck, kg: Int, pallets: List<Pallet>, run: Run? = none }
+
 pub data Deferred { pallet: Pallet, reason: Reason }
 
 // The days are rounded down, and are none if the town doesn't use the essential.

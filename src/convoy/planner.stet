@@ -113,7 +113,9 @@ fn list_manifests(loading: Loading) -> List<Manifest> {
         })
     }
 
-    manifests.push(Manifest { truck, kg: loading.holds[at].kg, pallets: loading.pallets_on(at) })
+    pallets = loading.pallets_on(at)
+    run = loading.drivers[at].map(driver => driver.run_with(pallets, loading.request.towns))
+    manifests.push(Manifest { truck, kg: loading.holds[at].kg, pallets, run })
   }
 
   manifests

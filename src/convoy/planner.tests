@@ -1,6 +1,7 @@
 import ./reasons { Reason }
 import ./request { Amount, Essential, Kilograms, Pallet, Town, Truck }
-import ./samples { ids, in_set, pallet, request_for, town, truck, water }
+import ./runs { Run, Stop }
+import ./samples { ids, in_set, limited, pallet, request_for, town, truck, water, with_roads }
 
 fn deferred_for(trucks: [Truck], pallets: [Pallet]) -> List<(Text, Reason)> {
   plan(request_for(trucks, pallets)).deferred.map(left => (left.pallet.id, left.reason))
@@ -136,4 +137,14 @@ test "the largest weights and amounts get a plan, even when a search fails" {
   deferred = deferred_for(trucks, heavy + [light] + giant)
   expect deferred[0] == ("C", :no_room)
   expect deferred[1..] == giant.map(member => (Text(member.id), Reason.too_big))
+}
+
+test "with roads, each manifest has a run, and the lowest town gets the only stop" {
+  trucks = [limited(truck("T", 900, 9), 1, 100, 15), limited(truck("Idle", 1, 1), 1, 100, 15)]
+  request = request_for(trucks, [water("B", "Brill"), water("A")])
+  result = plan(with_roads(request, "Base Arden 30, Base Brill 10"))
+  expect result.manifests[0].run
+    == Run { minutes: 75, stops: [Stop { town: "Arden", arrives: 30, pallet_ids: ["A"] }] }
+  expect result.manifests[1].run == Run { minutes: 0, stops: [] }
+  expect plan(request_for([truck("T", 900, 9)], [water("A")])).manifests[0].run is none
 }

@@ -71,6 +71,8 @@ pub fn Repacker.arrange_with(self, loading: Loading, item: Size) -> List<List<Si
     spare_pallets: loading.spare_pallets(truck),
   })
 
+  // The search doesn't count stops or minutes yet.
+  if loading.request.roads is not none { return none }
   if @is_hopeless(bays, @pieces[item]) { return none }
 
   // Every piece gains grip at the same rate. If each gained its own weight, a very light one would

@@ -1,14 +1,15 @@
 import ./planner
 import ./request { Pallet, Request, Truck }
-import ./samples { ids, in_set, pallet, request_for, town, truck, water }
+import ./samples { ids, in_set, limited, pallet, request_for, town, truck, water, with_roads }
 
 // Returns each truck's ids. The pallets are made to add no days, so that they're chosen in order.
-fn stowed(trucks: [Truck], pallets: [Pallet]) -> List<Text> {
-  request = Request {
+fn stowed(trucks: [Truck], pallets: [Pallet], roads: Str? = none) -> List<Text> {
+  var request = Request {
     ..request_for(trucks, pallets.map(sent => Pallet { ..sent, supplies: Map() })),
     towns: ["Arden", "Brill", "Corve", "Dunn"].map(name => town(name, 0)),
   }
 
+  if roads is some(written) { request = with_roads(request, written) }
   planner.plan(request).manifests.map(manifest => ids(manifest.pallets))
 }
 
@@ -20,6 +21,13 @@ test "a truck that reaches more towns is kept for them" {
 test "a town that's named twice counts once among those that a truck reaches" {
   trucks = [truck("4x4", 900, 1), truck("lorry", 900, 1, "Arden Arden")]
   expect stowed(trucks, [water("A")]) == ["", "A"]
+}
+
+test "a town that a truck has no way to doesn't count among those that it reaches" {
+  trucks = [truck("4x4", 900, 1), truck("lorry", 900, 1, "Arden Corve Dunn")].map(
+    plain => limited(plain, 1, 100)
+  )
+  expect stowed(trucks, [water("A")], "Base Arden 5, Base Brill 5, Brill Corve 5") == ["", "A"]
 }
 
 test "a town's cargo is kept on one truck while there's room" {
