@@ -272,6 +272,12 @@ fn Loading.reaches_town(self, truck: Size, town: Name) -> Bool {
   driver.has_way_to(place_named(@request.towns, town))
 }
 
+// Says whether a truck that reaches the consignment's town has time to go there alone.
+pub fn Loading.has_time_alone(self, item: Size, truck: Size) -> Bool {
+  driver = @drivers[truck] else return true
+  driver.can_serve(@stops_with(item, []))
+}
+
 // Says whether a truck that reaches the consignment's town has a stop and the time left for it.
 fn Loading.run_allows(self, item: Size, truck: Size) -> Bool {
   driver = @drivers[truck] else return true
@@ -304,6 +310,10 @@ pub fn Loading.clash(self, item: Size, other: Size) -> Bool {
   )
 }
 
+pub fn Loading.clashes_with_load(self, item: Size, truck: Size) -> Bool {
+  @holds[truck].aboard.any(other => @clash(item, other))
+}
+
 // Says whether the truck can take this consignment on top of what it carries now.
 pub fn Loading.fits(self, item: Size, truck: Size) -> Bool {
   claim result == @could_take(item, truck)
@@ -311,7 +321,7 @@ pub fn Loading.fits(self, item: Size, truck: Size) -> Bool {
   @has_room(item, truck)
     and @reaches(item, truck)
     and not @clash(item, item)
-    and not @holds[truck].aboard.any(other => @clash(item, other))
+    and not @clashes_with_load(item, truck)
     and @run_allows(item, truck)
 }
 

@@ -148,3 +148,32 @@ test "with roads, each manifest has a run, and the lowest town gets the only sto
   expect result.manifests[1].run == Run { minutes: 0, stops: [] }
   expect plan(request_for([truck("T", 900, 9)], [water("A")])).manifests[0].run is none
 }
+
+// Arden is 30 minutes out, and Brill is 50.
+fn reasons_on_roads(trucks: [Truck], pallets: [Pallet]) -> List<Reason> {
+  request = with_roads(request_for(trucks, pallets), "Base Arden 30, Base Brill 50")
+  plan(request).deferred.map(left => left.reason)
+}
+
+test "a town is too far if no truck that's big enough has time to go there alone" {
+  trucks = [limited(truck("Van", 99, 9), 1, 900), limited(truck("Lorry", 900, 9), 1, 109, 10)]
+  expect reasons_on_roads(trucks, [water("B", "Brill")]) == [:too_far]
+  expect reasons_on_roads(trucks, [water("B", "Brill", 901)]) == [:too_big]
+  expect reasons_on_roads([limited(trucks[1], 1, 110, 10)], [water("B", "Brill")]).is_empty()
+}
+
+test "a run is only blamed where a truck has room and no incompatible goods" {
+  lorry = each(limited(truck("T", 900, 9), 1, 900), limited(truck("T", 900, 9), 2, 159))
+  for_brill = [
+    water("B", "Brill"),
+    pallet("F", "fuel", to: "Brill"),
+    pallet("X", "tents", 801, "Brill"),
+  ]
+  expect reasons_on_roads([lorry], [water("A")] + for_brill)
+    == [:run_full, :incompatible_load, :no_room]
+}
+
+test "a run is blamed if the only truck with room could never get there in time" {
+  trucks = [limited(truck("Van", 900, 1), 1, 900), limited(truck("Lorry", 900, 9), 1, 99)]
+  expect reasons_on_roads(trucks, [water("B1", "Brill"), water("B2", "Brill")]) == [:run_full]
+}

@@ -8,6 +8,8 @@ pub table Reason    | explanation: Str {
   unreachable       | "no truck can reach the town"
   incompatible_set  | "its set has goods that can't share a truck"
   too_big           | "too heavy or bulky for any truck that reaches the town, even an empty one"
+  too_far           | "too far for any truck that's big enough"
+  run_full          | "a truck has room, but no stop or time left for the town"
   incompatible_load | "the only trucks with room carry incompatible goods"
   no_room           | "no truck that reaches the town has enough room left"
 }
@@ -33,6 +35,7 @@ pub spec fn Reason.is_true_of(
     :unreachable => not is_reached
     :incompatible_set => is_reached and not is_compatible
     :too_big => is_reached and is_compatible and not fits_when_empty
+    :too_far | :run_full => false
     // Since nothing that fits is deferred, a truck that has room must have incompatible goods.
     :incompatible_load => fits_when_empty and has_room
     :no_room => fits_when_empty and not has_room
@@ -63,6 +66,12 @@ pub fn reason_for(loading: Loading, item: Size) -> Reason {
   prove reaching[0] < loading.holds.size
     and reaches_all(loading.request.trucks[reaching[0]], pallets)
   if loading.clash(item, item) { return :incompatible_set }
-  if not reaching.any(truck => loading.is_big_enough(item, truck)) { return :too_big }
-  if reaching.any(truck => loading.has_room(item, truck)) { :incompatible_load } else { :no_room }
+
+  big_enough = reaching.filter(truck => loading.is_big_enough(item, truck))
+  if big_enough.is_empty() { return :too_big }
+  if not big_enough.any(truck => loading.has_time_alone(item, truck)) { return :too_far }
+
+  with_room = reaching.filter(truck => loading.has_room(item, truck))
+  if with_room.any(truck => not loading.clashes_with_load(item, truck)) { return :run_full }
+  if with_room.is_empty() { :no_room } else { :incompatible_load }
 }
