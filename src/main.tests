@@ -3,6 +3,9 @@ import server/scenarios { CommandResult, run_command }
 
 const flood: Str = embed "../examples/flood.json"
 const flood_report: Str = embed "../examples/flood.txt"
+const valley: Str = embed "../examples/valley.json"
+const valley_report: Str = embed "../examples/valley.txt"
+const cases = embed "../test/cases/"
 
 fn with_tool(scene: fn()) {
   scenarios.run(main, autostart: false, files: [("flood.json", flood)], scene)
@@ -18,6 +21,58 @@ test "the example is planned, from a file or from standard input" with scenarios
 
     (without_turns, _) = flood_report.cut_text("\nOrder of choice")
     expect run_command("-", input: flood) == CommandResult { stdout: without_turns }
+  })
+}
+
+fn case_file(name: Str) -> Text {
+  (_, contents) = cases.first_where(file => file.0 == name) else panic("no such file in test/cases")
+  contents.utf8_lossy()
+}
+
+fn expect_output(arguments: Str, request: Str, output: Str) {
+  with_tool(() => {
+    expect run_command(arguments, input: request) == CommandResult { stdout: output }
+  })
+}
+
+test "a run may take all of a truck's minutes, and with one less a town is left out"
+    with scenarios {
+  expect_output("- --explain", valley.replace("299", "300"), case_file("at_the_limit.out"))
+  expect_output("- --explain", valley, valley_report)
+}
+
+test "the report tells a town that's too far from one that can't be reached" with scenarios {
+  expect_output("-", case_file("out_of_reach.json"), case_file("out_of_reach.out"))
+}
+
+test "the report tells a full run from a full or incompatible load" with scenarios {
+  expect_output("-", case_file("last_stop_taken.json"), case_file("last_stop_taken.out"))
+}
+
+test "the JSON has each truck's limits and its run, even an idle one's" with scenarios {
+  expect_output("- --json", case_file("idle_truck.json"), case_file("idle_truck.out"))
+}
+
+test "an idle truck's run is just a title" with scenarios {
+  with_tool(() => {
+    expect run_command("-", input: case_file("idle_truck.json")).stdout
+      .contains("0 of 4 pallets\n\nRun of Lorry: 0 of 129 minutes, 0 of 2 stops\n\nDays of supply")
+  })
+}
+
+test "a mistake in a road or a truck's limits is named" with scenarios {
+  with_tool(() => {
+    expect run_command(
+      "-",
+      input: valley.replace(`"Arden", "to": "Brill"`, `"Ardn", "to": "Brill"`),
+    )
+      == refusal(
+        "the road from 'Ardn' to 'Brill' names 'Ardn', which isn't the depot or a listed town"
+      )
+    expect run_command("-", input: valley.replace(`"max_minutes": 299, `, ""))
+      == refusal("truck 'Lorry' can't be used for runs without 'max_minutes'")
+    expect run_command("-", input: valley.replace("299", "-1"))
+      == refusal("line 17: trucks[0].max_minutes of truck 'Lorry': must be 0 to 4294967295")
   })
 }
 
@@ -66,7 +121,7 @@ test "the report explains incompatible cargo, and cargo that adds no days" with 
 
 test "a name can't send control characters to the terminal" with scenarios {
   with_tool(() => {
-    hostile = flood.replace("Lorry", `Lo\u001brry`).replace("Arden", `Ar\u001bden`)
+    hostile = each(flood, valley).replace("Lorry", `Lo\u001brry`).replace("Arden", `Ar\u001bden`)
     result = run_command("- --explain", input: hostile)
     expect result.exit_code == 0 and not result.stdout.bytes.has(27)
   })
@@ -92,7 +147,7 @@ test "a missing file or a wrong command line exits with 2" with scenarios {
 }
 
 test "a damaged request is refused or planned, and never panics" (position: u16, new_byte: u8) {
-  var damaged = copy flood.bytes
+  var damaged = copy each(flood, valley).bytes
   damaged[Int(position) % damaged.size] = new_byte
   request = Request.from_json(damaged) catch e {
     expect not describe(e, damaged).is_empty()

@@ -1,10 +1,15 @@
 // Writes a plan for people to read.
 import printf
 import unicode { Align }
-import ./convoy/convoy { Days, Deferred, Manifest, Pallet, Plan, Supply, Turn }
+import ./convoy/convoy { Days, Deferred, Manifest, Pallet, Plan, Run, Supply, Truck, Turn }
 
 pub fn text(plan: Plan, explain: Bool) -> Text {
-  var sections = plan.manifests.map(manifest_section)
+  var sections = List<Text>()
+  for manifest in plan.manifests {
+    sections.push(manifest_section(manifest))
+    if manifest.run is some(run) { sections.push(run_section(manifest.truck, run)) }
+  }
+
   sections.push(supply_section(plan.supply))
   sections.push(aid_group_section(plan))
   sections.push(deferred_section(plan.deferred))
@@ -19,7 +24,30 @@ fn manifest_section(manifest: Manifest) -> Text {
       + "{manifest.pallets.size} of {truck.max_pallets} pallets",
     ["Pallet", "Town", "Goods", "Set", "Aid group", "Kg"],
     [:left, :left, :left, :left, :left, :right],
-    manifest.pallets.sorted_by(pallet => pallet.town[..]).map(pallet_row),
+    in_listed_order(manifest).map(pallet_row),
+  )
+}
+
+// With a run, that's the order for loading: what comes off last goes on first.
+fn in_listed_order(manifest: Manifest) -> List<Pallet> {
+  run = manifest.run else return manifest.pallets.sorted_by(pallet => pallet.town[..])
+  run.stops.reversed().flat_map(stop => manifest.pallets.filter(pallet => pallet.town == stop.town))
+}
+
+fn run_section(truck: Truck, run: Run) -> Text {
+  (some(max_minutes), some(max_stops)) =
+    (truck.max_minutes, truck.max_stops) else panic("a truck with a run has limits for it")
+  var rows = List<List<Text>>()
+  for at, stop in run.stops {
+    rows.push(["{at + 1}", stop.town, "{stop.arrives}", stop.pallet_ids.join(", ")])
+  }
+
+  section(
+    "Run of {truck.name}: {run.minutes} of {max_minutes} minutes, "
+      + "{run.stops.size} of {max_stops} stops",
+    ["Stop", "Town", "Arrives", "Unload"],
+    [:right, :left, :right],
+    rows,
   )
 }
 
