@@ -49,6 +49,10 @@ test "the report tells a full run from a full or incompatible load" with scenari
   expect_output("-", case_file("last_stop_taken.json"), case_file("last_stop_taken.out"))
 }
 
+test "cargo changes trucks to free a stop" with scenarios {
+  expect_output("- --explain", case_file("freed_stop.json"), case_file("freed_stop.out"))
+}
+
 test "the JSON has each truck's limits and its run, even an idle one's" with scenarios {
   expect_output("- --json", case_file("idle_truck.json"), case_file("idle_truck.out"))
 }

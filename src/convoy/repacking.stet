@@ -7,17 +7,19 @@
 // that it's stuck. It can miss an arrangement, most of all a very tight one.
 import random { Rng }
 import ./loading { Loading }
+import ./runs { Driver }
+import ./ways { place_named }
 
 // How many times cargo may be placed before a search gives up. More steps find more arrangements,
 // but they're all spent on most consignments that end up deferred.
 const max_steps = 5000
 
 // One consignment. `carriers` are the trucks that could take it if they were empty.
-type Piece { kg: Int, pallet_count: Int, kind: Size, carriers: List<Size> }
+type Piece { kg: Int, pallet_count: Int, kind: Size, town: Size, carriers: List<Size> }
 
 // What stays the same throughout a plan. Pieces with the same goods are of one kind, and
 // `clashes[a][b]` says whether two kinds have to be kept apart.
-pub type Repacker { pieces: List<Piece>, clashes: List<List<Bool>> }
+pub type Repacker { pieces: List<Piece>, clashes: List<List<Bool>>, drivers: Frozen<List<Driver?>> }
 
 pub fn Repacker.new(loading: Loading) -> Repacker {
   var kinds = Map<List<Text>, Size>(), first_of_kind = List<Size>(), pieces = List<Piece>()
@@ -30,16 +32,25 @@ pub fn Repacker.new(loading: Loading) -> Repacker {
 
     var carriers = List<Size>()
     for truck in 0..loading.holds.size {
-      if loading.reaches(item, truck) and loading.is_big_enough(item, truck) {
+      if loading.reaches(item, truck)
+          and loading.is_big_enough(item, truck)
+          and loading.has_time_alone(item, truck) {
         carriers.push(truck)
       }
     }
 
-    pieces.push(Piece { kg: cargo.consignment.kg, pallet_count: pallets.size, kind, carriers })
+    town = place_named(loading.request.towns, cargo.consignment.town())
+    pieces.push(Piece {
+      kg: cargo.consignment.kg,
+      pallet_count: pallets.size,
+      kind,
+      town,
+      carriers,
+    })
   }
 
   clashes = first_of_kind.map(a => first_of_kind.map(b => loading.clash(a, b)))
-  Repacker { pieces, clashes }
+  Repacker { pieces, clashes, drivers: loading.drivers }
 }
 
 // One truck during a search.
@@ -71,8 +82,6 @@ pub fn Repacker.arrange_with(self, loading: Loading, item: Size) -> List<List<Si
     spare_pallets: loading.spare_pallets(truck),
   })
 
-  // The search doesn't count stops or minutes yet.
-  if loading.request.roads is not none { return none }
   if @is_hopeless(bays, @pieces[item]) { return none }
 
   // Every piece gains grip at the same rate. If each gained its own weight, a very light one would
@@ -143,8 +152,8 @@ fn Search.place(edit self, repacker: Repacker, item: Size) {
   bay.spare_pallets -= piece.pallet_count
 }
 
-// Chooses what to take off a truck so that the piece fits: all that's incompatible with it, and
-// then the cheapest of the rest, one at a time.
+// Chooses what to take off a truck so that the piece fits: all that's incompatible with it, all
+// that's for any stops that have to go, and then the cheapest of the rest, one at a time.
 fn Search.choose_ejected(edit self, repacker: Repacker, piece: Piece, truck: Size) -> List<Size> {
   claim identical(@bays, old @bays) and identical(@homeless, old @homeless)
   claim every other in result { @bays[truck].aboard.has(other) }
@@ -152,6 +161,14 @@ fn Search.choose_ejected(edit self, repacker: Repacker, piece: Piece, truck: Siz
   bay = @bays[truck]
   pieces = repacker.pieces
   var ejected = bay.aboard.filter(other => repacker.clashes[piece.kind][pieces[other].kind])
+  if repacker.drivers[truck] is some(driver) {
+    stops = @stops_without(ejected, pieces, truck)
+    dropped = stops_to_drop(stops, piece.town, driver, edit @rng)
+    for other in bay.aboard {
+      if dropped.has(pieces[other].town) { ejected.push_unique(other) }
+    }
+  }
+
   loop {
     missing_kg = piece.kg - bay.spare_kg - ejected.sum(other => pieces[other].kg)
     missing_pallets =
@@ -173,6 +190,45 @@ fn Search.choose_ejected(edit self, repacker: Repacker, piece: Piece, truck: Siz
 
     ejected.push(best else panic("a carrier has room once it's empty"))
   }
+}
+
+// A town that a truck stops at, with the grip of all its cargo for there.
+data HeldStop { town: Size, grip: Int }
+
+fn Search.stops_without(self, ejected: [Size], pieces: [Piece], truck: Size) -> List<HeldStop> {
+  var stops = List<HeldStop>()
+  for other in @bays[truck].aboard {
+    if ejected.has(other) { continue }
+    town = pieces[other].town
+    if edit stops.first_where(stop => stop.town == town) is some(stop) {
+      stop.grip += @grip[other]
+    } else {
+      stops.push(HeldStop { town, grip: @grip[other] })
+    }
+  }
+
+  stops
+}
+
+// Chooses the stops that a truck gives up so that its run can take in `town`. It keeps what it can,
+// beginning with those that would cost most to give up.
+fn stops_to_drop(
+  take stops: List<HeldStop>,
+  town: Size,
+  driver: Driver,
+  edit rng: Rng,
+) -> List<Size> {
+  if stops.any(stop => stop.town == town) { return [] }
+  for edit stop in stops { stop.grip = blur(edit rng, stop.grip) }
+  stops.sort_by(stop => -stop.grip)
+
+  var kept: List<Size> = [town], dropped = List<Size>()
+  for stop in stops {
+    kept.push(stop.town)
+    if not driver.can_serve(kept) { dropped.push(kept.remove(kept.size - 1)) }
+  }
+
+  dropped
 }
 
 // Scales a cost by a factor that varies about tenfold. With exact costs, or even a twofold blur,

@@ -66,3 +66,25 @@ test "a search that fails leaves everything where it was" {
   well = [in_set("well", pallet("P", "pump")), in_set("well", pallet("H", "hoses"))]
   expect stowed(trucks, [water("A"), water("B")] + well) == ["A B", "", ""]
 }
+
+test "all of a town's cargo changes trucks to free a stop, or the time for one" {
+  (max_stops, max_minutes) = each((1, 900), (2, 60))
+  trucks = [truck("T1", 900, 3), truck("T2", 900, 3, "Arden Corve Dunn")].map(
+    plain => limited(plain, u32(max_stops), u32(max_minutes))
+  )
+  pallets = [water("A1"), water("A2"), water("A3"), water("B", "Brill")]
+  roads = "Base Arden 20, Base Brill 20, Base Corve 20, Base Dunn 20"
+  expect stowed(trucks, pallets, roads) == ["B", "A1 A2 A3"]
+}
+
+test "two short stops are given up for one long one" {
+  trucks = [
+    limited(truck("T1", 900, 9, "Arden Brill Corve"), 3, 100),
+    limited(truck("T2", 900, 1, "Arden Brill Corve Dunn"), 3, 99),
+    limited(truck("T3", 900, 1, "Arden Brill Corve Dunn"), 1, 99),
+  ]
+
+  pallets = [water("A"), water("B", "Brill"), water("C", "Corve")]
+  roads = "Base Arden 10, Base Brill 10, Base Corve 50, Base Dunn 10"
+  expect stowed(trucks, pallets, roads) == ["C", "B", "A"]
+}
