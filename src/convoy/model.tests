@@ -2,10 +2,12 @@
 // none of the planning code. It tries every arrangement of the cargo, so it only suits small
 // convoys.
 import random
-import ./convoy { Amount, Essential, Kilograms, Pallet, Plan, Reason, Request, Town, Truck }
+import ./convoy {
+  Amount, Essential, Kilograms, Pallet, Plan, Reason, Request, Road, Run, Stop, Town, Truck,
+}
 import ./samples
 
-const town_names: List<Text> = ["Arden", "Brill", "Corve"]
+const all_town_names: List<Text> = ["Arden", "Brill", "Corve", "Fenn", "Dunn", "Eyam", "Acle"]
 const essential_names: List<Text> = ["water", "food"]
 const goods_names: List<Text> = ["water", "food", "fuel", "chlorine"]
 
@@ -16,7 +18,8 @@ const alike = Scale { pallet_kg: [100, 200, 300], truck_step_kg: 100 }
 const mixed = Scale { pallet_kg: [1, 10, 35, 240, 735, 975], truck_step_kg: 250 }
 
 // Draws from few values, so that ties, exact fits and clashes are common.
-fn random_request(seed: Int, truck_count: Int, scale: Scale) -> Request {
+fn random_request(seed: Int, truck_count: Int, scale: Scale, town_count: Int = 3) -> Request {
+  town_names = all_town_names[..town_count]
   var rng = random.new(seed), towns = List<Town>(), trucks = List<Truck>(), pallets = List<Pallet>()
   for name in town_names {
     var essentials = Map<Text, Essential>()
@@ -41,7 +44,7 @@ fn random_request(seed: Int, truck_count: Int, scale: Scale) -> Request {
   }
 
   for number in 0..rng.below(14) {
-    town = town_names[rng.below(3)]
+    town = town_names[rng.below(town_count)]
     size = if rng.chance(0.2) { 2 + rng.below(2) } else { 1 }
     for member in 0..size {
       var supplies = Map<Text, Amount>()
@@ -71,6 +74,104 @@ fn random_request(seed: Int, truck_count: Int, scale: Scale) -> Request {
   }
 }
 
+// Joins about half of the pairs of places, so that some towns are cut off or only reached through
+// others. The minutes are few and round, so that runs often tie or end exactly at a limit.
+fn with_random_roads(take request: Request, seed: Int) -> Request {
+  var rng = random.new(~seed), roads = List<Road>()
+  places = places_of(request)
+  for at, a in places {
+    for b in places[..at] {
+      if rng.chance(0.4) { continue }
+      (from, to) = if rng.chance(0.5) { (a, b) } else { (b, a) }
+      roads.push(Road { from, to, minutes: u32(10 + 10 * rng.below(4)) })
+    }
+  }
+
+  for edit truck in request.trucks {
+    truck.max_stops = u32(1 + rng.below(3))
+    truck.max_minutes = u32(40 + 10 * rng.below(14))
+    truck.minutes_per_stop = u32(10 * rng.below(3))
+  }
+
+  Request { ..request, depot: "Base", roads }
+}
+
+fn random_request_with_roads(seed: Int, truck_count: Int, scale: Scale) -> Request {
+  with_random_roads(random_request(seed, truck_count, scale, 3 + seed.floor_mod(3)), seed)
+}
+
+fn places_of(request: Request) -> List<Text> {
+  request.towns.map(town => Text(town.name)) + ["Base"]
+}
+
+// Returns the least minutes for each pair of places that the truck has a way between.
+fn quickest_ways(request: Request, roads: [Road], truck: Truck) -> Map<(Text, Text), Int> {
+  open =
+    places_of(request).filter(place => place == "Base" or truck.reaches.has(convoy.Name(place)))
+  var ways = Map.of(open, place => ((place, place), 0))
+  for road in roads {
+    if open.has(road.from) and open.has(road.to) {
+      ways[(road.from, road.to)] = Int(road.minutes)
+      ways[(road.to, road.from)] = Int(road.minutes)
+    }
+  }
+
+  for via in open {
+    for from in open {
+      for to in open {
+        (some(first), some(second)) = (ways.get((from, via)), ways.get((via, to))) else continue
+        total = first + second
+        ways[(from, to)] = min(total, ways.get((from, to)) else total)
+      }
+    }
+  }
+
+  ways
+}
+
+fn can_reach(request: Request, truck: Truck, town: convoy.Name) -> Bool {
+  roads = request.roads else return truck.reaches.has(town)
+  quickest_ways(request, roads, truck).has(("Base", town))
+}
+
+// Lists every order, beginning with those that keep the earliest towns first.
+fn orders_of(towns: [Text]) -> List<List<Text>> {
+  if towns.is_empty() { return [[]] }
+  towns.flat_map(
+    first => orders_of(towns.filter(town => town != first)).map(rest => [first] + rest)
+  )
+}
+
+// Returns none if there are no roads. The truck has to reach the load's towns.
+fn model_run(request: Request, truck: Truck, load: [Pallet]) -> Run? {
+  ways = quickest_ways(request, try request.roads, truck)
+  per_stop = try truck.minutes_per_stop
+  towns = places_of(request).filter(town => load.any(pallet => pallet.town == town))
+  var runs = List<Run>()
+  for order in orders_of(towns) {
+    var minutes = 0, here = "Base", stops = List<Stop>()
+    for town in order {
+      minutes += ways.get((here, town)) else panic("the truck reaches the town")
+      pallet_ids = load.filter(pallet => pallet.town == town).map(pallet => Text(pallet.id))
+      stops.push(Stop { town, arrives: minutes, pallet_ids })
+      minutes += per_stop
+      here = town
+    }
+
+    minutes += ways.get((here, "Base")) else panic("the truck reaches the town")
+    runs.push(Run { minutes, stops })
+  }
+
+  runs.min_by(run => (run.minutes, run.stops.sum(stop => stop.arrives)))
+}
+
+fn can_finish(request: Request, truck: Truck, load: [Pallet]) -> Bool {
+  (some(max_stops), some(max_minutes)) = (truck.max_stops, truck.max_minutes) else return true
+  Set.of(load.map(pallet => pallet.town)).size <= max_stops
+    and model_run(request, truck, load) is some(run)
+    and run.minutes <= max_minutes
+}
+
 fn has_room(truck: Truck, load: [Pallet]) -> Bool {
   load.sum(pallet => Int(pallet.kg)) <= truck.max_kg and load.size <= truck.max_pallets
 }
@@ -82,7 +183,8 @@ fn is_compatible(request: Request, load: [Pallet]) -> Bool {
 fn is_allowed(request: Request, truck: Truck, load: [Pallet]) -> Bool {
   has_room(truck, load)
     and is_compatible(request, load)
-    and load.all(pallet => truck.reaches.has(pallet.town))
+    and load.all(pallet => can_reach(request, truck, pallet.town))
+    and can_finish(request, truck, load)
 }
 
 fn unit_of(request: Request, pallet: Pallet) -> List<Pallet> {
@@ -166,10 +268,16 @@ fn model_turns(request: Request) -> List<List<Text>> {
 }
 
 fn model_reason(request: Request, plan: Plan, unit: [Pallet]) -> Reason {
-  reaching = plan.manifests.filter(manifest => manifest.truck.reaches.has(unit[0].town))
+  reaching = plan.manifests.filter(manifest => can_reach(request, manifest.truck, unit[0].town))
   if reaching.is_empty() { return :unreachable }
   if not is_compatible(request, unit) { return :incompatible_set }
   if reaching.all(manifest => not has_room(manifest.truck, unit)) { return :too_big }
+  if reaching.all(manifest => not is_allowed(request, manifest.truck, unit)) { return :too_far }
+  for manifest in reaching {
+    load = manifest.pallets + unit
+    if has_room(manifest.truck, load) and is_compatible(request, load) { return :run_full }
+  }
+
   if reaching.all(manifest => not has_room(manifest.truck, manifest.pallets + unit)) {
     return :no_room
   }
@@ -188,6 +296,7 @@ fn expect_rules_kept(request: Request, plan: Plan) {
 
   for manifest in plan.manifests {
     expect is_allowed(request, manifest.truck, manifest.pallets)
+    expect manifest.run == model_run(request, manifest.truck, manifest.pallets)
     expect manifest.kg == manifest.pallets.sum(pallet => Int(pallet.kg))
     for pallet in manifest.pallets {
       expect unit_of(request, pallet).all(member => manifest.pallets.has(member))
@@ -202,7 +311,7 @@ fn expect_rules_kept(request: Request, plan: Plan) {
     )
   }
 
-  expect plan.supply.size == 6
+  expect plan.supply.size == 2 * request.towns.size
   for at, line in plan.supply {
     town = request.towns[at / 2]
     expect line.town == town.name and line.essential == essential_names[at % 2]
@@ -265,4 +374,29 @@ test "two trucks and three pallets miss no room, however light or heavy each pal
   pallets = ["A", "B", "C"].map(id => samples.water(id, kg: each(1, 35, 735, 975)))
   request = samples.request_for(trucks, pallets)
   expect convoy.plan(request).turns.map(turn => turn.pallet_ids) == model_turns(request)
+}
+
+test "every plan with roads keeps the rules" (seed: Int) {
+  request = random_request_with_roads(seed, 1 + seed.floor_mod(4), each(alike, mixed))
+  expect_rules_kept(request, convoy.plan(request))
+}
+
+test "one truck with up to six stops is driven exactly as the model does it" (seed: Int) {
+  var request = with_random_roads(random_request(seed, 1, alike, 7), seed), rng = random.new(seed)
+  reaches = request.towns.map(town => town.name)
+  roomy = Truck { name: "T", max_kg: 9000, max_pallets: 30, reaches }
+  request.trucks = [
+    samples.limited(roomy, u32(4 + rng.below(3)), u32(120 + 10 * rng.below(20)), 10),
+  ]
+  expect_rules_kept(request, convoy.plan(request))
+}
+
+test "small convoys with roads leave nothing behind that any arrangement had room and time for" {
+  set_time_limit(120s)
+  scale = each(alike, mixed)
+  for seed in 0..300 {
+    request = random_request_with_roads(seed, 1 + seed % 4, scale)
+    expect (seed, convoy.plan(request).turns.map(turn => turn.pallet_ids))
+      == (seed, model_turns(request))
+  }
 }
