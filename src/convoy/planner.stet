@@ -50,8 +50,7 @@ fn fill(empty: Draft) -> Draft {
   claim identical(result.loading.request, empty.loading.request)
   claim result.loading.is_full()
 
-  repacker = Repacker(empty.loading)
-  var so_far = copy empty
+  var repacker = Repacker(empty.loading), so_far = copy empty
   while so_far.next() is some(choice) {
     if best_truck(so_far.loading, choice.item) is some(truck) {
       so_far.take_turn(choice, truck)

@@ -7,7 +7,7 @@
 // that it's stuck. It can miss an arrangement, most of all a very tight one.
 import random { Rng }
 import ./loading { Loading }
-import ./runs { Driver }
+import ./schedule { Schedule }
 import ./ways { place_named }
 
 // How many times cargo may be placed before a search gives up. More steps find more arrangements,
@@ -17,9 +17,14 @@ const max_steps = 5000
 // One consignment. `carriers` are the trucks that could take it if they were empty.
 type Piece { kg: Int, pallet_count: Int, kind: Size, town: Size, carriers: List<Size> }
 
-// What stays the same throughout a plan. Pieces with the same goods are of one kind, and
-// `clashes[a][b]` says whether two kinds have to be kept apart.
-pub type Repacker { pieces: List<Piece>, clashes: List<List<Bool>>, drivers: Frozen<List<Driver?>> }
+// What's kept throughout a plan. Pieces with the same goods are of one kind, and `clashes[a][b]`
+// says whether two kinds have to be kept apart. With roads, each truck has a schedule.
+pub type Repacker {
+  pieces: List<Piece>,
+  clashes: List<List<Bool>>,
+  schedules: List<Schedule?>,
+  failures_by_town: Map<Size, Int> = Map(),
+}
 
 pub fn Repacker.new(loading: Loading) -> Repacker {
   var kinds = Map<List<Text>, Size>(), first_of_kind = List<Size>(), pieces = List<Piece>()
@@ -50,7 +55,8 @@ pub fn Repacker.new(loading: Loading) -> Repacker {
   }
 
   clashes = first_of_kind.map(a => first_of_kind.map(b => loading.clash(a, b)))
-  Repacker { pieces, clashes, drivers: loading.drivers }
+  schedules = loading.drivers.map(driver => driver.map(given => Schedule(given)))
+  Repacker { pieces, clashes, schedules }
 }
 
 // One truck during a search.
@@ -58,7 +64,14 @@ type Bay { aboard: List<Size>, spare_kg: Int, spare_pallets: Int }
 
 // `homeless` are the pieces that still need a truck, and `grip` is the cost of pushing each piece
 // off. It starts as the piece's weight, and grows by `grip_step` each time that the piece is stuck.
-type Search { bays: List<Bay>, homeless: List<Size>, grip: List<Int>, grip_step: Int, rng: Rng }
+type Search {
+  bays: List<Bay>,
+  homeless: List<Size>,
+  grip: List<Int>,
+  grip_step: Int,
+  rng: Rng,
+  schedules: List<Schedule?>,
+}
 
 // Says that the piece is on a truck, or is looking for one.
 spec fn Search.has(self, item: Size) -> Bool {
@@ -69,7 +82,7 @@ spec fn Search.has(self, item: Size) -> Bool {
 type Way { truck: Size, ejected: List<Size>, cost: Int }
 
 // Returns each truck's cargo in an arrangement that has all that's loaded, and `item` too.
-pub fn Repacker.arrange_with(self, loading: Loading, item: Size) -> List<List<Size>>? {
+pub fn Repacker.arrange_with(edit self, loading: Loading, item: Size) -> List<List<Size>>? {
   claim if result is some(arrangement) {
     every other: Size {
       (any items in arrangement { items.has(other) }) == (other == item or loading.is_aboard(other))
@@ -96,9 +109,11 @@ pub fn Repacker.arrange_with(self, loading: Loading, item: Size) -> List<List<Si
     grip: @pieces.map(piece => piece.kg),
     grip_step: heaviest_kg,
     rng: random.new(item),
+    schedules: replace(edit @schedules, []),
   }
 
-  for _ in 0..max_steps {
+  town = @pieces[item].town
+  for _ in 0..@steps_for(town, loading) {
     invariant every other: Size {
       search.has(other) == (other == item or loading.is_aboard(other))
     }
@@ -107,7 +122,19 @@ pub fn Repacker.arrange_with(self, loading: Loading, item: Size) -> List<List<Si
     search.place(self, next)
   }
 
-  if search.homeless.is_empty() { search.bays.map(bay => bay.aboard) } else { none }
+  swap(edit @schedules, edit search.schedules)
+  if search.homeless.is_empty() { return search.bays.map(bay => bay.aboard) }
+  @failures_by_town.increment(town)
+  none
+}
+
+// With roads, trucks often have room left that no run can use, so hundreds of searches fail. The
+// first ones for a town are for its most urgent cargo, and are the likeliest to succeed, so they
+// get the most steps.
+fn Repacker.steps_for(self, town: Size, loading: Loading) -> Int {
+  if loading.request.roads is none { return max_steps }
+  failures = @failures_by_town.get(town) else 0
+  (2 * max_steps).ceil_div(1 + failures)
 }
 
 fn Repacker.is_hopeless(self, bays: [Bay], piece: Piece) -> Bool {
@@ -158,15 +185,16 @@ fn Search.choose_ejected(edit self, repacker: Repacker, piece: Piece, truck: Siz
   claim identical(@bays, old @bays) and identical(@homeless, old @homeless)
   claim every other in result { @bays[truck].aboard.has(other) }
 
+  dropped = @choose_dropped_stops(repacker, piece, truck)
   bay = @bays[truck]
   pieces = repacker.pieces
-  var ejected = bay.aboard.filter(other => repacker.clashes[piece.kind][pieces[other].kind])
-  if repacker.drivers[truck] is some(driver) {
-    stops = @stops_without(ejected, pieces, truck)
-    dropped = stops_to_drop(stops, piece.town, driver, edit @rng)
-    for other in bay.aboard {
-      if dropped.has(pieces[other].town) { ejected.push_unique(other) }
-    }
+  clashes = repacker.clashes[piece.kind]
+
+  // The first of these is much quicker, and is all that a request without roads needs.
+  var ejected = if dropped.is_empty() {
+    bay.aboard.filter(other => clashes[pieces[other].kind])
+  } else {
+    bay.aboard.filter(other => clashes[pieces[other].kind] or dropped.has(pieces[other].town))
   }
 
   loop {
@@ -192,43 +220,54 @@ fn Search.choose_ejected(edit self, repacker: Repacker, piece: Piece, truck: Siz
   }
 }
 
-// A town that a truck stops at, with the grip of all its cargo for there.
-data HeldStop { town: Size, grip: Int }
+// Chooses the stops that a truck gives up so that its run can take in the piece's town. It keeps
+// what it can, beginning with those that would cost most to give up.
+fn Search.choose_dropped_stops(
+  edit self,
+  repacker: Repacker,
+  piece: Piece,
+  truck: Size,
+) -> List<Size> {
+  claim identical(@bays, old @bays) and identical(@homeless, old @homeless)
 
-fn Search.stops_without(self, ejected: [Size], pieces: [Piece], truck: Size) -> List<HeldStop> {
+  edit schedule = @schedules[truck] else return []
+  bay = @bays[truck]
+  if bay.aboard.any(other => repacker.pieces[other].town == piece.town) { return [] }
+
+  var stops = bay.stops_beside(piece, repacker, @grip)
+  var wanted = stops.map(stop => stop.town) + [piece.town]
+  wanted.sort()
+  if schedule.can_serve(wanted) { return [] }
+
+  for edit stop in stops { stop.cost = blur(edit @rng, stop.cost) }
+  stops.sort_by(stop => -stop.cost)
+  var kept: List<Size> = [piece.town], dropped = List<Size>()
+  for stop in stops {
+    at = kept.count(town => town < stop.town)
+    kept.insert(at, stop.town)
+    if not schedule.can_serve(kept) { dropped.push(kept.remove(at)) }
+  }
+
+  dropped
+}
+
+// A town that a truck stops at, with the cost of pushing off all of its cargo for there.
+data HeldStop { town: Size, cost: Int }
+
+// Lists the stops of the cargo that may share the truck with this piece.
+fn Bay.stops_beside(self, piece: Piece, repacker: Repacker, grip: [Int]) -> List<HeldStop> {
   var stops = List<HeldStop>()
-  for other in @bays[truck].aboard {
-    if ejected.has(other) { continue }
-    town = pieces[other].town
-    if edit stops.first_where(stop => stop.town == town) is some(stop) {
-      stop.grip += @grip[other]
+  for item in @aboard {
+    other = repacker.pieces[item]
+    if repacker.clashes[piece.kind][other.kind] { continue }
+    if edit stops.first_where(stop => stop.town == other.town) is some(stop) {
+      stop.cost += grip[item]
     } else {
-      stops.push(HeldStop { town, grip: @grip[other] })
+      stops.push(HeldStop { town: other.town, cost: grip[item] })
     }
   }
 
   stops
-}
-
-// Chooses the stops that a truck gives up so that its run can take in `town`. It keeps what it can,
-// beginning with those that would cost most to give up.
-fn stops_to_drop(
-  take stops: List<HeldStop>,
-  town: Size,
-  driver: Driver,
-  edit rng: Rng,
-) -> List<Size> {
-  if stops.any(stop => stop.town == town) { return [] }
-  for edit stop in stops { stop.grip = blur(edit rng, stop.grip) }
-  stops.sort_by(stop => -stop.grip)
-
-  var kept: List<Size> = [town], dropped = List<Size>()
-  for stop in stops {
-    kept.push(stop.town)
-    if not driver.can_serve(kept) { dropped.push(kept.remove(kept.size - 1)) }
-  }
-
-  dropped
 }
 
 // Scales a cost by a factor that varies about tenfold. With exact costs, or even a twofold blur,
