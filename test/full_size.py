@@ -4,10 +4,13 @@ import json
 import math
 import os
 import random
+import resource
 import subprocess
 from collections import Counter
 from concurrent.futures import ProcessPoolExecutor
 from fractions import Fraction
+from functools import cache
+from itertools import permutations
 
 DAILY_USE = {"water": 3, "food": 0.5, "medicine": 0.02, "fuel": 0.2}
 INCOMPATIBLE = [["chlorine", "food"], ["fuel", "food"], ["fuel", "chlorine"], ["fuel", "medicine"]]
@@ -23,7 +26,7 @@ GOODS = {
 }
 
 
-def make_request(seed, truck_count=8, town_count=12):
+def make_request(seed, truck_count=8, town_count=12, pallet_count=None):
     rng = random.Random(seed)
     names = [f"Town {number}" for number in range(town_count)]
     towns, trucks, pallets = [], [], []
@@ -43,7 +46,7 @@ def make_request(seed, truck_count=8, town_count=12):
     def add(**fields):
         pallets.append({"id": f"P{len(pallets)}", "supplies": {}, **fields})
 
-    while len(pallets) < sum(truck["max_pallets"] for truck in trucks) * 30 / 8:
+    while len(pallets) < (pallet_count or sum(truck["max_pallets"] for truck in trucks) * 30 / 8):
         shared = {"town": rng.choice(names), "aid_group": f"Group {rng.randrange(6)}"}
         if rng.random() < 0.05:
             shared["set"] = f"Well {len(pallets)}"
@@ -58,6 +61,32 @@ def make_request(seed, truck_count=8, town_count=12):
 
     goods = list(GOODS) + ["pump", "hoses"]
     return {"goods": goods, "incompatible": INCOMPATIBLE, "towns": towns, "trucks": trucks, "pallets": pallets}
+
+
+def with_roads(request, seed, stops=(2, 6), minutes=(300, 720)):
+    """Puts the towns 40 to 150 minutes out. Near neighbors have a road, and so do most towns to the depot."""
+    rng = random.Random(seed)
+    spots, roads = {}, []
+    for town in request["towns"]:
+        name, distance, angle = town["name"], rng.randint(40, 150), rng.uniform(0, math.tau)
+        if rng.random() < 0.8:
+            roads.append({"from": "Base", "to": name, "minutes": distance})
+        spot = (distance * math.cos(angle), distance * math.sin(angle))
+        for other, there in spots.items():
+            if math.dist(spot, there) < 100:
+                roads.append({"from": name, "to": other, "minutes": math.ceil(math.dist(spot, there))})
+        spots[name] = spot
+
+    for truck in request["trucks"]:
+        truck.update(max_stops=rng.randint(*stops), max_minutes=rng.randint(*minutes), minutes_per_stop=20)
+    return {**request, "depot": "Base", "roads": roads}
+
+
+def with_roomy_trucks(request):
+    """Leaves stops and time as the main limits, which is when the most searches for room fail."""
+    for truck in request["trucks"]:
+        truck.update(max_kg=48000, max_pallets=66, reaches=[town["name"] for town in request["towns"]])
+    return request
 
 
 def with_one_truck_for_each_town(request):
@@ -88,9 +117,13 @@ def with_urgent_cargo_that_fits(request, seed):
     for pallet in request["pallets"]:
         pallet["supplies"] = {}
 
-    for truck in request["trucks"]:
-        towns, load = truck["reaches"], []
-        while len(load) < truck["max_pallets"]:
+    for truck in convoy_of(request):
+        towns, load = [], []
+        for town in truck["reaches"]:
+            if truck.can_serve(towns + [town]):
+                towns.append(town)
+
+        while towns and len(load) < truck["max_pallets"]:
             goods = rng.choice(["water", "food", "medicine", "fuel"])
             lightest, heaviest, essential, _ = GOODS[goods]
             kg = rng.randint(1, 50) if goods == "medicine" else rng.randint(lightest, heaviest)
@@ -109,6 +142,57 @@ def run(request, *options):
     return subprocess.run(command, input=json.dumps(request), stdout=subprocess.PIPE, text=True, check=True).stdout
 
 
+class Truck(dict):
+    """A truck of the request, which also works out its runs by trying every order."""
+
+    def __init__(self, truck, request):
+        super().__init__(truck)
+        self.has_roads = "roads" in request
+        self.towns = [town["name"] for town in request["towns"]]
+        self.best_run = cache(self.best_run)
+        places = set(truck["reaches"]) | {"Base"}
+        self.minutes = {(a, b): 0 if a == b else math.inf for a in places for b in places}
+        for road in request.get("roads", []):
+            if {road["from"], road["to"]} <= places:
+                self.minutes[road["from"], road["to"]] = self.minutes[road["to"], road["from"]] = road["minutes"]
+        for via in places:
+            for a, b in self.minutes:
+                self.minutes[a, b] = min(self.minutes[a, b], self.minutes[a, via] + self.minutes[via, b])
+
+    def reaches(self, town):
+        return town in self["reaches"] and (not self.has_roads or self.minutes["Base", town] < math.inf)
+
+    def timed(self, order):
+        minute, here, stops = 0, "Base", []
+        for town in order:
+            minute += self.minutes[here, town]
+            stops.append((town, minute))
+            minute, here = minute + self["minutes_per_stop"], town
+        return minute + self.minutes[here, "Base"], stops
+
+    def best_run(self, towns):
+        runs = map(self.timed, permutations(sorted(towns, key=self.towns.index)))
+        return min(runs, key=lambda run: (run[0], sum(arrives for _, arrives in run[1])))
+
+    def can_serve(self, towns):
+        towns = frozenset(towns)
+        if not all(map(self.reaches, towns)):
+            return False
+        return not self.has_roads or len(towns) <= self["max_stops"] and self.best_run(towns)[0] <= self["max_minutes"]
+
+    def run_with(self, load):
+        if not self.has_roads:
+            return None
+        minutes, stops = self.best_run(frozenset(pallet["town"] for pallet in load))
+        ids = {town: [pallet["id"] for pallet in load if pallet["town"] == town] for town, _ in stops}
+        stops = [{"town": town, "arrives": arrives, "pallet_ids": ids[town]} for town, arrives in stops]
+        return {"minutes": minutes, "stops": stops}
+
+
+def convoy_of(request):
+    return [Truck(truck, request) for truck in request["trucks"]]
+
+
 def has_room(truck, load):
     return sum(pallet["kg"] for pallet in load) <= truck["max_kg"] and len(load) <= truck["max_pallets"]
 
@@ -119,17 +203,21 @@ def is_compatible(load):
 
 
 def can_carry(truck, load):
-    return has_room(truck, load) and is_compatible(load) and all(pallet["town"] in truck["reaches"] for pallet in load)
+    return has_room(truck, load) and is_compatible(load) and truck.can_serve(pallet["town"] for pallet in load)
 
 
 def reason_for(unit, trucks, loads):
-    reaching = [(truck, load) for truck, load in zip(trucks, loads) if unit[0]["town"] in truck["reaches"]]
+    reaching = [(truck, load) for truck, load in zip(trucks, loads) if truck.reaches(unit[0]["town"])]
     if not reaching:
         return "unreachable"
     if not is_compatible(unit):
         return "incompatible_set"
     if not any(has_room(truck, unit) for truck, _ in reaching):
         return "too_big"
+    if not any(can_carry(truck, unit) for truck, _ in reaching):
+        return "too_far"
+    if any(has_room(truck, load + unit) and is_compatible(load + unit) for truck, load in reaching):
+        return "run_full"
     return "incompatible_load" if any(has_room(truck, load + unit) for truck, load in reaching) else "no_room"
 
 
@@ -203,13 +291,15 @@ def check(request, plan):
     assert sorted(aboard + deferred, key=lambda pallet: int(pallet["id"][1:])) == request["pallets"]
 
     assert [manifest["truck"] for manifest in plan["manifests"]] == request["trucks"]
-    for truck, load in zip(request["trucks"], loads):
+    trucks = convoy_of(request)
+    for truck, load, manifest in zip(trucks, loads, plan["manifests"]):
         assert can_carry(truck, load), truck
+        assert manifest.get("run") == truck.run_with(load), truck
         assert all(member in load for pallet in load for member in with_its_set(pallet)), truck
         assert not any(can_carry(truck, load + with_its_set(pallet)) for pallet in deferred), truck
 
     for left in plan["deferred"]:
-        assert left["reason"] == reason_for(with_its_set(left["pallet"]), request["trucks"], loads), left
+        assert left["reason"] == reason_for(with_its_set(left["pallet"]), trucks, loads), left
 
     expected = []
     for town in request["towns"]:
@@ -225,13 +315,14 @@ def check_order(request, plan):
     """Checks each turn's need and days, and that nothing that ranks higher had room on the manifests."""
     truck_of = {pallet["id"]: at for at, manifest in enumerate(plan["manifests"]) for pallet in manifest["pallets"]}
     assert sorted(id for turn in plan["turns"] for id in turn["pallet_ids"]) == sorted(truck_of)
-    loads = [[] for _ in request["trucks"]]
+    trucks = convoy_of(request)
+    loads = [[] for _ in trucks]
 
     def is_loaded(unit):
         if unit[0]["id"] in truck_of:
             loads[truck_of[unit[0]["id"]]].extend(unit)
             return True
-        assert not any(can_carry(truck, load + unit) for truck, load in zip(request["trucks"], loads)), unit
+        assert not any(can_carry(truck, load + unit) for truck, load in zip(trucks, loads)), unit
         return False
 
     assert plan["turns"] == model_turns(request, is_loaded)
@@ -251,7 +342,7 @@ def check_seed(seed):
     # Nothing is passed over unless it doesn't fit.
     request = with_cargo_that_cannot_go(with_one_truck_for_each_town(make_request(seed)))
     plan = checked_plan(request)
-    assert plan["turns"] == model_turns(request, first_fit(request["trucks"])), seed
+    assert plan["turns"] == model_turns(request, first_fit(convoy_of(request))), seed
     reasons = {left["reason"] for left in plan["deferred"]}
 
     # The search finds the room that's there, before cargo that adds no days can take it.
@@ -261,9 +352,27 @@ def check_seed(seed):
     return reasons
 
 
+def check_seed_with_roads(seed):
+    """Checks three kinds of request with roads, and returns the reasons for deferral that the first two got."""
+    reasons = set()
+    for request in [
+        with_roads(with_cargo_that_cannot_go(make_request(seed, pallet_count=600)), seed, minutes=(150, 500)),
+        with_roads(with_roomy_trucks(make_request(seed, pallet_count=600)), seed, stops=(6, 6)),
+    ]:
+        started = resource.getrusage(resource.RUSAGE_CHILDREN).ru_utime
+        reasons |= {left["reason"] for left in checked_plan(request)["deferred"]}
+        assert resource.getrusage(resource.RUSAGE_CHILDREN).ru_utime - started < 10, "600 pallets took too long"
+
+    # The search frees the stops and the time that it takes to carry all the essentials.
+    request = with_urgent_cargo_that_fits(with_roads(make_request(seed), seed), seed)
+    assert not any(left["pallet"]["supplies"] for left in checked_plan(request)["deferred"]), seed
+    return reasons
+
+
 if __name__ == "__main__":
     with ProcessPoolExecutor(4) as pool:
         assert len(set().union(*pool.map(check_seed, range(4)))) == 5, "some reason was never given"
+        assert {"too_far", "run_full"} <= set().union(*pool.map(check_seed_with_roads, range(4)))
 
     request = make_request(3)
     printed = run(request, "--json")

@@ -177,3 +177,15 @@ test "a run is blamed if the only truck with room could never get there in time"
   trucks = [limited(truck("Van", 900, 1), 1, 900), limited(truck("Lorry", 900, 9), 1, 99)]
   expect reasons_on_roads(trucks, [water("B1", "Brill"), water("B2", "Brill")]) == [:run_full]
 }
+
+test "the longest roads and stops get a plan" {
+  most = u32.max_value()
+  roads = "Base Arden {most / 2}, Arden Brill {most}"
+  trucks = [
+    limited(truck("Slow", 900, 9), 6, most, most),
+    limited(truck("Quick", 900, 9), 6, most, 1),
+  ]
+  result = plan(with_roads(request_for(trucks, [water("A"), water("B", "Brill")]), roads))
+  expect result.manifests.map(manifest => manifest.run?.minutes) == [0, Int(most)]
+  expect result.deferred.map(left => left.reason) == [:too_far]
+}
