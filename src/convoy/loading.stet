@@ -6,7 +6,7 @@ import ./rules {
   can_carry, has_no_marked_pair, has_whole_sets, is_among, reaches_all, supplied, times_listed,
   with_its_set,
 }
-import ./runs { Driver }
+import ./runs { Driver, stops_for }
 import ./ways { place_named }
 
 // `truck` is a position in the request's trucks, or none while the consignment waits.
@@ -286,11 +286,7 @@ fn Loading.run_allows(self, item: Size, truck: Size) -> Bool {
 }
 
 fn Loading.stops_with(self, item: Size, take stops: List<Size>) -> List<Size> {
-  for pallet in @cargo[item].consignment.pallets {
-    stops.push_unique(place_named(@request.towns, pallet.town))
-  }
-
-  stops
+  stops_for(@cargo[item].consignment.pallets, @request.towns, stops)
 }
 
 // Says whether the goods of two consignments have to be kept apart. They may be the same one.

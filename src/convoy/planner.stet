@@ -113,7 +113,7 @@ fn list_manifests(loading: Loading) -> List<Manifest> {
     }
 
     pallets = loading.pallets_on(at)
-    run = loading.drivers[at].map(driver => driver.run_with(pallets, loading.request.towns))
+    run = loading.drivers[at].map(driver => driver.run_with(pallets, loading.request, truck))
     manifests.push(Manifest { truck, kg: loading.holds[at].kg, pallets, run })
   }
 

@@ -2,15 +2,23 @@ import ./samples { limited, request_for, town, truck, water, with_roads }
 
 const towns = ["Corve", "Arden", "Brill"].map(name => town(name, 0))
 
-fn driver_on(roads: Str, max_stops: u32 = 3, max_minutes: u32 = 300) -> Driver {
+fn request_on(roads: Str, max_stops: u32 = 3, max_minutes: u32 = 300) -> Request {
   lorry = limited(truck("Lorry", 900, 9, "Arden Brill Corve"), max_stops, max_minutes, 20)
-  Driver.of(with_roads(Request { ..request_for([lorry], []), towns }, roads), lorry)
-    else panic("the request has roads")
+  with_roads(Request { ..request_for([lorry], []), towns }, roads)
+}
+
+fn driver_for(request: Request) -> Driver {
+  Driver.of(request, request.trucks[0]) else panic("the request has roads")
+}
+
+fn run_on(roads: Str, pallets: [Pallet]) -> Run {
+  request = request_on(roads)
+  driver_for(request).run_with(pallets, request, request.trucks[0])
 }
 
 // Returns each stop with its arrival, and when the truck is home.
 fn timetable(roads: Str, to: Str) -> Text {
-  run = driver_on(roads).run_with(to.words().map(name => water(name, name)), towns)
+  run = run_on(roads, to.words().map(name => water(name, name)))
   (run.stops.map(stop => "{stop.town} {stop.arrives}") + ["home {run.minutes}"]).join(", ")
 }
 
@@ -36,12 +44,11 @@ test "a tie goes to the least sum of arrivals, and then to the town listed first
 
 test "a stop unloads all of its town's pallets, in their order" {
   pallets = [water("A2"), water("B", "Brill"), water("A1")]
-  expect driver_on(valley).run_with(pallets, towns).stops.map(stop => stop.pallet_ids.join(" "))
-    == ["B", "A2 A1"]
+  expect run_on(valley, pallets).stops.map(stop => stop.pallet_ids.join(" ")) == ["B", "A2 A1"]
 }
 
 test "a run may be exactly at its limits, and no more" {
-  expect driver_on(valley, 3, 300).can_serve([1, 2, 3])
-  expect not driver_on(valley, 3, 299).can_serve([1, 2, 3])
-  expect not driver_on(valley, 2, 300).can_serve([1, 2, 3])
+  expect driver_for(request_on(valley, 3, 300)).can_serve([1, 2, 3])
+  expect not driver_for(request_on(valley, 3, 299)).can_serve([1, 2, 3])
+  expect not driver_for(request_on(valley, 2, 300)).can_serve([1, 2, 3])
 }

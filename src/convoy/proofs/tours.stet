@@ -1,0 +1,131 @@
+// The lemmas by which trying every order finds the tour that's home soonest.
+
+part of runs
+
+// Says that a tour of these towns needs a stop for each, and just this many minutes.
+spec fn Driver.takes(self, least: Int, from: Size, towns: [Size]) -> Bool {
+  0 <= least <= Int.max_value() and every stops: Int, minutes: Int {
+    can_tour(@ways.links, @minutes_per_stop, from, towns, stops, minutes)
+      == (stops >= towns.size and minutes >= least)
+  }
+}
+
+// Says that the tour's first leg and its minutes are true, if the rest is driven as well as it can
+// be.
+spec fn Driver.begins_truly(self, tour: Tour, from: Size, towns: [Size]) -> Bool {
+  first =
+    tour.first else return towns.is_empty() and is_quickest(@ways.links, from, depot, tour.minutes)
+  towns.has(first)
+    and is_quickest(@ways.links, from, first, tour.first_leg)
+    and @takes(
+      tour.minutes - tour.first_leg - @minutes_per_stop,
+      first,
+      towns.filter(other => other != first),
+    )
+}
+
+spec fn Driver.is_best(self, tour: Tour, from: Size, towns: [Size]) -> Bool {
+  @takes(tour.minutes, from, towns) and @begins_truly(tour, from, towns)
+}
+
+// Says that no tour that stops at `first` first has fewer stops than towns, or fewer minutes than
+// this.
+spec fn Driver.takes_at_least(self, least: Int, from: Size, first: Size, towns: [Size]) -> Bool {
+  every stops: Int, leg: Int, rest: Int {
+    if gets_there(@ways.links, from, first, leg)
+        and can_tour(
+          @ways.links,
+          @minutes_per_stop,
+          first,
+          towns.filter(other => other != first),
+          stops,
+          rest,
+        ) {
+      stops + 1 >= towns.size and leg + @minutes_per_stop + rest >= least
+    }
+  }
+}
+
+proof fn first_stop_decides(driver: Driver, tour: Tour, from: Size, towns: [Size]) {
+  require towns.all_distinct(town => town),
+    tour.first is not none,
+    driver.begins_truly(tour, from, towns)
+  require every first in towns { driver.takes_at_least(tour.minutes, from, first, towns) }
+  claim driver.takes(tour.minutes, from, towns)
+
+  first = tour.first else return
+  one_fewer(towns, first)
+  prove every stops: Int, minutes: Int {
+    if stops >= towns.size and minutes >= tour.minutes {
+      can_tour(driver.ways.links, driver.minutes_per_stop, from, towns, stops, minutes)
+    }
+  } by {
+    prove can_tour(
+      driver.ways.links,
+      driver.minutes_per_stop,
+      first,
+      towns.filter(other => other != first),
+      stops - 1,
+      minutes - tour.first_leg - driver.minutes_per_stop,
+    )
+  }
+}
+
+proof fn one_fewer(towns: [Size], town: Size) {
+  require towns.has(town)
+
+  spec rest = towns.filter(other => other != town)
+  claim if towns.all_distinct(each_town => each_town) {
+    rest.size == towns.size - 1 and rest.all_distinct(each_town => each_town)
+  }
+}
+
+proof fn one_least(driver: Driver, a: Int, b: Int, from: Size, towns: [Size]) {
+  require driver.takes(a, from, towns), driver.takes(b, from, towns), towns.size <= Int.max_value()
+  claim a == b
+
+  prove can_tour(driver.ways.links, driver.minutes_per_stop, from, towns, towns.size, a)
+  prove can_tour(driver.ways.links, driver.minutes_per_stop, from, towns, towns.size, b)
+}
+
+proof fn each_town_takes_a_stop(
+  driver: Driver,
+  from: Size,
+  towns: [Size],
+  stops: Int,
+  minutes: Int,
+) {
+  decreases towns.size
+
+  spec links = driver.ways.links
+  spec per_stop = driver.minutes_per_stop
+  claim if towns.all_distinct(town => town)
+      and can_tour(links, per_stop, from, towns, stops, minutes) {
+    towns.size <= stops
+  }
+
+  if not towns.all_distinct(town => town) { return }
+  prove every next in towns {
+    every leg in 0..=minutes - per_stop {
+      if can_tour(
+        links,
+        per_stop,
+        next,
+        towns.filter(town => town != next),
+        stops - 1,
+        minutes - leg - per_stop,
+      ) {
+        towns.size <= stops
+      }
+    }
+  } by {
+    one_fewer(towns, next)
+    each_town_takes_a_stop(
+      driver,
+      next,
+      towns.filter(town => town != next),
+      stops - 1,
+      minutes - leg - per_stop,
+    )
+  }
+}
