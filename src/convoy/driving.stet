@@ -93,6 +93,7 @@ pub spec fn can_tour(
 
 // Says that some run to these towns keeps within the truck's limits, if there are roads.
 pub spec fn can_run(request: Request, truck: Truck, towns: [Int]) -> Bool {
+  opaque
   request.roads is none
     or (truck.max_stops is some(stops)
       and truck.max_minutes is some(minutes)

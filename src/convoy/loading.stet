@@ -1,7 +1,11 @@
 // Keeps track of which consignment is on which truck. Cargo only gets aboard through `load`, which
 // refuses what a truck can't carry, so no way of choosing cargo can break a truck's rules.
+
+part proofs/stops
+
 import ./consignment { Consignment }
-import ./request { Name, Pallet, Request }
+import ./driving { can_run, place_of, places_of, run_shortens }
+import ./request { Name, Pallet, Request, Town, Truck }
 import ./rules {
   can_carry, has_no_marked_pair, has_whole_sets, is_among, reaches_all, supplied, times_listed,
   with_its_set,
@@ -58,7 +62,7 @@ pub type Loading {
   }
   claim every each_one in @cargo {
     if each_one.truck is some(truck) {
-      reaches_all(@request.trucks[truck], each_one.consignment.pallets)
+      reaches_all(@request, @request.trucks[truck], each_one.consignment.pallets)
     }
   }
   claim every a in @cargo {
@@ -67,6 +71,19 @@ pub type Loading {
         has_no_marked_pair(@request, a.consignment.pallets, b.consignment.pallets)
       }
     }
+  }
+
+  // Each truck stops just where its cargo goes, and its run keeps to its limits.
+  claim @drivers.size == @request.trucks.size and every at, truck in @request.trucks {
+    if @drivers[at] is some(driver) {
+      driver.is_for(@request, truck)
+    } else {
+      @request.roads is none
+    }
+  }
+  claim every truck, hold in @holds {
+    are_stops_of(hold.stops, @cargo, truck, @request.towns)
+      and can_run(@request, @request.trucks[truck], hold.stops)
   }
 
 pub spec fn kg_on(cargo: [Cargo], truck: Int) -> Int {
@@ -195,6 +212,16 @@ pub proof fn room_shrinks(before: Loading, after: Loading, item: Int) {
     prove every pallet in load_of(before.cargo, truck) {
       is_among(pallet, load_of(after.cargo, truck))
     }
+
+    if after.could_take(other, truck) {
+      added = after.cargo[other].consignment.pallets
+      run_with_less(
+        after.request,
+        after.request.trucks[truck],
+        load_of(after.cargo, truck) + added,
+        load_of(before.cargo, truck) + added,
+      )
+    }
   }
 }
 
@@ -263,6 +290,10 @@ pub fn Loading.is_big_enough(self, item: Size, truck: Size) -> Bool {
 }
 
 pub fn Loading.reaches(self, item: Size, truck: Size) -> Bool {
+  claim if truck < @holds.size {
+    result == reaches_all(@request, @request.trucks[truck], @cargo[item].consignment.pallets)
+  }
+
   @cargo[item].consignment.pallets.all(pallet => @reaches_town(truck, pallet.town))
 }
 
@@ -274,14 +305,27 @@ fn Loading.reaches_town(self, truck: Size, town: Name) -> Bool {
 
 // Says whether a truck that reaches the consignment's town has time to go there alone.
 pub fn Loading.has_time_alone(self, item: Size, truck: Size) -> Bool {
+  require item < @cargo.size
+  spec places = places_of(@request.towns, @cargo[item].consignment.pallets)
+  claim result == can_run(@request, @request.trucks[truck], places)
+
   driver = @drivers[truck] else return true
-  driver.can_serve(@stops_with(item, []))
+  stops = @stops_with(item, [])
+  proof run_shortens(@request, @request.trucks[truck], stops, places)
+  proof run_shortens(@request, @request.trucks[truck], places, stops)
+  driver.can_serve(stops)
 }
 
 // Says whether a truck that reaches the consignment's town has a stop and the time left for it.
 fn Loading.run_allows(self, item: Size, truck: Size) -> Bool {
+  require item < @cargo.size
+  spec places = places_of(@request.towns, load_of(@cargo, truck) + @cargo[item].consignment.pallets)
+  claim result == can_run(@request, @request.trucks[truck], places)
+
   driver = @drivers[truck] else return true
   stops = @stops_with(item, @holds[truck].stops)
+  proof stops_decide(self, truck, @cargo[item].consignment.pallets, stops)
+  prove if stops.size == @holds[truck].stops.size { stops == @holds[truck].stops }
   stops.size == @holds[truck].stops.size or driver.can_serve(stops)
 }
 
@@ -307,6 +351,12 @@ pub fn Loading.clash(self, item: Size, other: Size) -> Bool {
 }
 
 pub fn Loading.clashes_with_load(self, item: Size, truck: Size) -> Bool {
+  spec added = @cargo[item].consignment.pallets
+  spec together = load_of(@cargo, truck) + added
+  claim if item < @cargo.size and has_no_marked_pair(@request, added, added) {
+    result == not has_no_marked_pair(@request, together, together)
+  }
+
   @holds[truck].aboard.any(other => @clash(item, other))
 }
 
@@ -338,7 +388,18 @@ pub fn Loading.load(edit self, item: Size, truck: Size) -> Bool {
 
   if not @fits(item, truck) { return false }
   stops = @stops_with(item, @holds[truck].stops)
+  proof stops_decide(self, truck, @cargo[item].consignment.pallets, stops)
+  spec before = self
   @cargo[item].truck = truck
+  proof stops_follow(
+    before.cargo,
+    @cargo,
+    item,
+    truck,
+    before.holds[truck].stops,
+    stops,
+    @request.towns,
+  )
   edit hold = @holds[truck]
   hold.stops = stops
   hold.aboard.push(item)
@@ -361,5 +422,7 @@ pub fn Loading.pallets_on(self, truck: Size) -> List<Pallet> {
     if cargo.truck == truck { pallets.extend(cargo.consignment.pallets) }
   }
 
+  proof stops_decide(self, truck, [], @holds[truck].stops)
+  prove identical(load_of(@cargo, truck) + [], pallets)
   pallets
 }

@@ -14,6 +14,7 @@ import ./validation { Problem }
 pub fn plan(request: Request) -> Plan fails Problem {
   claim succeeds == validation.is_valid(request)
   claim if succeeds { result.has_safe_trucks(request) }
+  claim if succeeds { result.has_true_runs(request) }
   claim if succeeds { result.keeps_sets_whole(request) }
   claim if succeeds { result.lists_each_pallet_once(request) }
   claim if succeeds {
@@ -35,6 +36,12 @@ pub fn plan(request: Request) -> Plan fails Problem {
     manifests.sum(manifest => times_listed(manifest.pallets, id))
         + deferred.sum(left => Int(left.pallet.id == id))
       == times_listed(request.pallets, id)
+  } by {
+    prove loading.times_aboard(id) + loading.cargo.sum(cargo => if cargo.truck is none {
+      times_listed(cargo.consignment.pallets, id)
+    } else {
+      0
+    }) == loading.cargo.sum(cargo => times_listed(cargo.consignment.pallets, id))
   }
 
   Plan { manifests, supply, deferred, turns: finished.turns }
@@ -97,6 +104,7 @@ fn list_manifests(loading: Loading) -> List<Manifest> {
       and has_whole_sets(loading.request.pallets, manifest.pallets)
   }
 
+  claim every manifest in result { manifest.has_true_run(loading.request) }
   claim every id: Text {
     result.sum(manifest => times_listed(manifest.pallets, id)) == loading.times_aboard(id)
   }

@@ -24,20 +24,34 @@ pub spec fn Reason.is_true_of(
   request: Request,
   loads: [[Pallet]],
 ) -> Bool {
-  is_reached = any truck in request.trucks { reaches_all(truck, pallets) }
+  is_reached = any truck in request.trucks { reaches_all(request, truck, pallets) }
   is_compatible = has_no_marked_pair(request, pallets, pallets)
+  is_small_enough = any truck in request.trucks {
+    reaches_all(request, truck, pallets) and is_within_limits(truck, pallets)
+  }
+
   fits_when_empty = any truck in request.trucks { can_carry(request, truck, pallets) }
   has_room = any at, truck in request.trucks {
-    at < loads.size and reaches_all(truck, pallets) and is_within_limits(truck, loads[at] + pallets)
+    at < loads.size
+      and reaches_all(request, truck, pallets)
+      and is_within_limits(truck, loads[at] + pallets)
+  }
+
+  has_compatible_room = any at, truck in request.trucks {
+    at < loads.size
+      and reaches_all(request, truck, pallets)
+      and is_within_limits(truck, loads[at] + pallets)
+      and has_no_marked_pair(request, loads[at] + pallets, loads[at] + pallets)
   }
 
   match self {
     :unreachable => not is_reached
     :incompatible_set => is_reached and not is_compatible
-    :too_big => is_reached and is_compatible and not fits_when_empty
-    :too_far | :run_full => false
-    // Since nothing that fits is deferred, a truck that has room must have incompatible goods.
-    :incompatible_load => fits_when_empty and has_room
+    :too_big => is_reached and is_compatible and not is_small_enough
+    :too_far => is_compatible and is_small_enough and not fits_when_empty
+    // Since nothing that fits is deferred, only that truck's run can be in the way.
+    :run_full => fits_when_empty and has_compatible_room
+    :incompatible_load => fits_when_empty and has_room and not has_compatible_room
     :no_room => fits_when_empty and not has_room
   }
 }
@@ -55,7 +69,7 @@ pub fn reason_for(loading: Loading, item: Size) -> Reason {
 
   spec pallets = loading.cargo[item].consignment.pallets
   prove every at, truck in loading.request.trucks {
-    reaching.has(at) == reaches_all(truck, pallets)
+    reaching.has(at) == reaches_all(loading.request, truck, pallets)
   }
 
   prove every at, truck in loading.request.trucks {
@@ -64,7 +78,7 @@ pub fn reason_for(loading: Loading, item: Size) -> Reason {
 
   if reaching.is_empty() { return :unreachable }
   prove reaching[0] < loading.holds.size
-    and reaches_all(loading.request.trucks[reaching[0]], pallets)
+    and reaches_all(loading.request, loading.request.trucks[reaching[0]], pallets)
   if loading.clash(item, item) { return :incompatible_set }
 
   big_enough = reaching.filter(truck => loading.is_big_enough(item, truck))

@@ -1,13 +1,18 @@
 // The words in which the library's promises are stated. Only claims use these, and the planning
 // code works each of them out for itself.
+import ./driving { can_run, has_way, links_for, place_of, places_of }
 import ./request { Pallet, Request, Town, Truck }
 
 pub spec fn is_within_limits(truck: Truck, pallets: [Pallet]) -> Bool {
   pallets.sum(pallet => pallet.kg) <= truck.max_kg and pallets.size <= truck.max_pallets
 }
 
-pub spec fn reaches_all(truck: Truck, pallets: [Pallet]) -> Bool {
-  every pallet in pallets { truck.reaches.has(pallet.town) }
+pub spec fn reaches_all(request: Request, truck: Truck, pallets: [Pallet]) -> Bool {
+  every pallet in pallets {
+    truck.reaches.has(pallet.town)
+      and (request.roads is none
+        or has_way(links_for(request, truck), place_of(request.towns, pallet.town)))
+  }
 }
 
 // Says that no pair is marked with goods from `first` on its left and from `second` on its right.
@@ -19,8 +24,9 @@ pub spec fn has_no_marked_pair(request: Request, first: [Pallet], second: [Palle
 
 pub spec fn can_carry(request: Request, truck: Truck, pallets: [Pallet]) -> Bool {
   is_within_limits(truck, pallets)
-    and reaches_all(truck, pallets)
+    and reaches_all(request, truck, pallets)
     and has_no_marked_pair(request, pallets, pallets)
+    and can_run(request, truck, places_of(request.towns, pallets))
 }
 
 pub spec fn travel_together(a: Pallet, b: Pallet) -> Bool {

@@ -19,6 +19,7 @@ pub Run is Json
 // Says that the run keeps within the truck's limits, that its times are true, that it unloads just
 // these pallets, and that no other order would be home sooner.
 pub spec fn Run.is_right_for(self, request: Request, truck: Truck, pallets: [Pallet]) -> Bool {
+  opaque
   links = links_for(request, truck)
   truck.max_stops is some(max_stops)
     and truck.max_minutes is some(max_minutes)
