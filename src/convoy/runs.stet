@@ -133,26 +133,10 @@ pub fn Driver.run_with(self, pallets: [Pallet], request: Request, truck: Truck) 
   var stops = List<Stop>(), here: Size = depot, leaves = 0, tour = @best_tour(depot, waiting)
   spec total = tour.minutes
   while tour.first is some(next) {
-    invariant waiting.all_distinct(town => town) and stops.size + waiting.size == all.size
+    invariant stops.size + waiting.size == all.size
     invariant @is_best(tour, here, waiting) and leaves + tour.minutes == total
-    invariant if stops.last() is some(last) {
-      here == place_of(request.towns, last.town) and leaves == last.arrives + @minutes_per_stop
-    } else {
-      here == depot and leaves == 0
-    }
-
-    invariant has_true_arrivals(stops, links, @minutes_per_stop, request.towns)
-    invariant stops.all_distinct(stop => stop.town)
-    invariant every place in waiting { places.has(place) }
-    invariant every stop in stops {
-      stop.unloads_its_own(pallets)
-        and every place in waiting { place != place_of(request.towns, stop.town) }
-    }
-
-    invariant every pallet in pallets {
-      (any place in waiting { place == place_of(request.towns, pallet.town) })
-        or any stop in stops { stop.town == pallet.town }
-    }
+    invariant @has_got_to(here, leaves, stops, request.towns)
+    invariant is_partly_unloaded(pallets, stops, waiting, request.towns)
 
     town = request.towns[next - 1].name
     arrives = leaves + tour.first_leg

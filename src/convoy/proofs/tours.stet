@@ -46,6 +46,36 @@ spec fn Driver.takes_at_least(self, least: Int, from: Size, first: Size, towns: 
   }
 }
 
+// Says that the stops so far are truly timed, and that the truck then leaves `here` at this minute.
+spec fn Driver.has_got_to(self, here: Size, leaves: Int, stops: [Stop], towns: [Town]) -> Bool {
+  has_true_arrivals(stops, @ways.links, @minutes_per_stop, towns)
+    and if stops.last() is some(last) {
+      here == place_of(towns, last.town) and leaves == last.arrives + @minutes_per_stop
+    } else {
+      here == depot and leaves == 0
+    }
+}
+
+// Says that each of the pallets' towns has had its stop or is waiting for it, and no other is.
+spec fn is_partly_unloaded(
+  pallets: [Pallet],
+  stops: [Stop],
+  waiting: [Size],
+  towns: [Town],
+) -> Bool {
+  stops.all_distinct(stop => stop.town)
+    and waiting.all_distinct(place => place)
+    and every place in waiting { places_of(towns, pallets).has(place) }
+    and every stop in stops {
+      stop.unloads_its_own(pallets)
+        and every place in waiting { place != place_of(towns, stop.town) }
+    }
+    and every pallet in pallets {
+      (any place in waiting { place == place_of(towns, pallet.town) })
+        or any stop in stops { stop.town == pallet.town }
+    }
+}
+
 proof fn first_stop_decides(driver: Driver, tour: Tour, from: Size, towns: [Size]) {
   require towns.all_distinct(town => town),
     tour.first is not none,
