@@ -111,6 +111,7 @@ spec fn has_small_figures(town: Town, name: Text, essential: Essential, pallets:
 
 // Says that the request gives none of what runs need, or all of it with no mistake.
 spec fn is_valid_for_runs(request: Request) -> Bool {
+  opaque
   match (request.depot, request.roads) {
     (none, none) => every truck in request.trucks {
       truck.max_stops is none and truck.max_minutes is none and truck.minutes_per_stop is none
@@ -167,6 +168,8 @@ pub fn validate(request: Request) fails Problem {
     validate_destination(pallet, request.towns)
   }
 
+  // Without this step, the proof only just finishes.
+  prove has_distinct_names(request) and names_only_what_is_listed(request)
   validate_sets(request.pallets)
   for town in request.towns {
     for name, essential in town.essentials {
