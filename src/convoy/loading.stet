@@ -423,6 +423,5 @@ pub fn Loading.pallets_on(self, truck: Size) -> List<Pallet> {
   }
 
   proof stops_decide(self, truck, [], @holds[truck].stops)
-  prove identical(load_of(@cargo, truck) + [], pallets)
   pallets
 }

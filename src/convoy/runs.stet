@@ -212,8 +212,6 @@ fn Driver.best_tour(self, from: Size, towns: [Size]) -> Tour {
     }
 
     proof one_fewer(towns, first)
-    prove if towns.all_distinct(town => town) { @begins_truly(tour, from, towns) }
-    prove if towns.all_distinct(town => town) { @takes_at_least(tour.minutes, from, first, towns) }
     if best is some(other) and other.rank() <= tour.rank() { continue }
     best = tour
   }

@@ -71,13 +71,11 @@ fn quickest_times(links: [Link], place_count: Size, to: Size) -> List<Int?> {
   var times = List<Int?>.filled(place_count, none)
   times[to] = 0
   loop {
+    // Each time that's known is that of a real way.
     invariant are_possible(times, links, to)
 
     var is_settled = true
-    for at, link in links {
-      invariant are_possible(times, links, to)
-      invariant if is_settled { has_no_shortcut(times, links[..at]) }
-
+    for link in links {
       rest = times[link.to] else continue
       if times[link.from] is some(known) and known <= link.minutes + rest { continue }
       times[link.from] = link.minutes + rest

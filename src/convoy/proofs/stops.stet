@@ -42,10 +42,8 @@ proof fn stops_decide(loading: Loading, truck: Int, added: [Pallet], stops: [Siz
   claim can_run(request, request.trucks[truck], stops)
     == can_run(request, request.trucks[truck], places)
 
-  prove every stop in loading.holds[truck].stops { goes_to(load, stop, request.towns) }
   prove are_served(load, loading.holds[truck].stops, request.towns)
   prove every stop in stops { goes_to(load + added, stop, request.towns) }
-  prove are_served(load + added, stops, request.towns)
   run_shortens(request, request.trucks[truck], stops, places)
   run_shortens(request, request.trucks[truck], places, stops)
 }

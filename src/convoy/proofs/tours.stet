@@ -83,21 +83,10 @@ proof fn first_stop_decides(driver: Driver, tour: Tour, from: Size, towns: [Size
   require every first in towns { driver.takes_at_least(tour.minutes, from, first, towns) }
   claim driver.takes(tour.minutes, from, towns)
 
-  first = tour.first else return
-  one_fewer(towns, first)
   prove every stops: Int, minutes: Int {
     if stops >= towns.size and minutes >= tour.minutes {
       can_tour(driver.ways.links, driver.minutes_per_stop, from, towns, stops, minutes)
     }
-  } by {
-    prove can_tour(
-      driver.ways.links,
-      driver.minutes_per_stop,
-      first,
-      towns.filter(other => other != first),
-      stops - 1,
-      minutes - tour.first_leg - driver.minutes_per_stop,
-    )
   }
 }
 
@@ -115,7 +104,6 @@ proof fn one_least(driver: Driver, a: Int, b: Int, from: Size, towns: [Size]) {
   claim a == b
 
   prove can_tour(driver.ways.links, driver.minutes_per_stop, from, towns, towns.size, a)
-  prove can_tour(driver.ways.links, driver.minutes_per_stop, from, towns, towns.size, b)
 }
 
 proof fn each_town_takes_a_stop(
