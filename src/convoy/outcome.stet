@@ -45,14 +45,17 @@ pub spec fn Plan.has_safe_trucks(self, request: Request) -> Bool {
   }
 }
 
-// Says that with roads each manifest has the right run for its pallets, and without them has none.
+// Says that with roads each manifest has the right run for its pallets, which strands no cargo or
+// driver, and that without them it has none.
 pub spec fn Plan.has_true_runs(self, request: Request) -> Bool {
   every manifest in @manifests { manifest.has_true_run(request) }
 }
 
 pub spec fn Manifest.has_true_run(self, request: Request) -> Bool {
   run = @run else return request.roads is none
-  request.roads is not none and run.is_right_for(request, @truck, @pallets)
+  request.roads is not none
+    and run.is_right_for(request, @truck, @pallets)
+    and run.strands_nothing(@truck, @pallets)
 }
 
 pub spec fn Plan.keeps_sets_whole(self, request: Request) -> Bool {

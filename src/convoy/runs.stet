@@ -39,6 +39,21 @@ pub spec fn Run.is_right_for(self, request: Request, truck: Truck, pallets: [Pal
     )
 }
 
+// Says, without the rules for runs, what would hurt: no pallet comes home again, and no driver is
+// due at a town that the truck can't reach, or is still unloading when the day should be over.
+pub spec fn Run.strands_nothing(self, truck: Truck, pallets: [Pallet]) -> Bool {
+  opaque
+  every pallet in pallets {
+    any stop in @stops { stop.town == pallet.town and stop.pallet_ids.has(pallet.id) }
+  }
+    and every stop in @stops {
+      (any town in truck.reaches { town == stop.town })
+        and truck.minutes_per_stop is some(per_stop)
+        and truck.max_minutes is some(max_minutes)
+        and stop.arrives + per_stop <= max_minutes
+    }
+}
+
 spec fn has_true_arrivals(stops: [Stop], links: [Link], per_stop: u32, towns: [Town]) -> Bool {
   every at, stop in stops {
     arrives_after(stops[..at], place_of(towns, stop.town), stop.arrives, links, per_stop, towns)
@@ -124,7 +139,11 @@ pub fn Driver.can_serve(self, towns: [Size]) -> Bool {
 // Returns the run that delivers these pallets.
 pub fn Driver.run_with(self, pallets: [Pallet], request: Request, truck: Truck) -> Run {
   proved require @is_for(request, truck), can_run(request, truck, places_of(request.towns, pallets))
+  proved require every pallet in pallets { truck.reaches.has(pallet.town) }
   claim result.is_right_for(request, truck, pallets)
+  claim result.strands_nothing(truck, pallets) by {
+    right_run_strands_nothing(result, request, truck, pallets)
+  }
 
   spec links = @ways.links
   spec places = places_of(request.towns, pallets)

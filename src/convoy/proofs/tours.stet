@@ -147,3 +147,52 @@ proof fn each_town_takes_a_stop(
     )
   }
 }
+
+proof fn right_run_strands_nothing(run: Run, request: Request, truck: Truck, pallets: [Pallet]) {
+  require run.is_right_for(request, truck, pallets)
+  require every pallet in pallets { truck.reaches.has(pallet.town) }
+  claim run.strands_nothing(truck, pallets)
+
+  per_stop = truck.minutes_per_stop else return
+  time_runs_forward(
+    run.stops,
+    depot,
+    run.minutes,
+    links_for(request, truck),
+    per_stop,
+    request.towns,
+  )
+  prove every stop in run.stops {
+    any pallet in pallets { pallet.town == stop.town }
+  }
+
+  prove every pallet in pallets {
+    every stop in run.stops {
+      if stop.town == pallet.town { stop.pallet_ids.has(pallet.id) }
+    }
+  }
+}
+
+proof fn time_runs_forward(
+  stops: [Stop],
+  place: Int,
+  minute: Int,
+  links: [Link],
+  per_stop: u32,
+  towns: [Town],
+) {
+  require has_true_arrivals(stops, links, per_stop, towns),
+    arrives_after(stops, place, minute, links, per_stop, towns)
+  decreases stops.size
+  claim every stop in stops { stop.arrives + per_stop <= minute }
+
+  last = stops.last() else return
+  time_runs_forward(
+    stops[..stops.size - 1],
+    place_of(towns, last.town),
+    last.arrives,
+    links,
+    per_stop,
+    towns,
+  )
+}
