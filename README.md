@@ -3,7 +3,8 @@
 A library, with a small command, that shares a convoy's weight and space among towns and aid groups.
 It keeps helping the town with the fewest days of an essential left, and keeps sets such as a pump and
 its hoses on one truck. It gives each truck's manifest, the days of supply before and after, and the
-deferred cargo with reasons. NOTES.md has the rules in detail, and the open questions.
+deferred cargo with reasons. Given roads, it also plans a run that each driver can finish. NOTES.md has
+the rules in detail.
 
 ## The command
 
@@ -27,10 +28,41 @@ A request is JSON, like [examples/flood.json](examples/flood.json):
 
 Weights are whole kilograms. Count each essential in any one unit, with up to six decimal places.
 
+### With roads
+
+To have the runs planned, give a depot, two-way roads, and three more figures for every truck, as
+[examples/valley.json](examples/valley.json) does. Minutes are whole, and `max_stops` is 1 to 6.
+
+```json
+"depot": "Base",
+"roads": [
+  {"from": "Base", "to": "Brill", "minutes": 40},
+  {"from": "Arden", "to": "Brill", "minutes": 30},
+  {"from": "Arden", "to": "Corve", "minutes": 50},
+  {"from": "Base", "to": "Corve", "minutes": 200}
+],
+"trucks": [
+  {"name": "Lorry", "max_kg": 4000, "max_pallets": 5, "reaches": ["Arden", "Brill", "Corve"],
+   "max_stops": 3, "max_minutes": 299, "minutes_per_stop": 20}
+]
+```
+
+`tmp/main examples/valley.json --explain` prints [examples/valley.txt](examples/valley.txt). Each truck's pallets are
+listed for loading, last stop first, and its run follows:
+
+    Run of Lorry: 280 of 299 minutes, 2 of 3 stops
+      Stop  Town   Arrives  Unload
+         1  Arden       70  W1, P1, H1
+         2  Corve      140  W3
+
+The lorry passes through Brill, but stopping there would make 300 minutes, so Brill's water is deferred.
+With `--json`, each manifest ends with its `run`.
+
 ## The library
 
 Add it to your project with `stet add PATH/src/convoy relief/convoy`, where PATH is this folder.
 [src/convoy/convoy.stet](src/convoy/convoy.stet) lists all that it offers. It reads and writes nothing itself.
+If a `Request` has a `depot` and `roads`, each `Manifest` has a `run`.
 
 ```stet
 import relief/convoy { Essential, Pallet, Request, Town, Truck }
@@ -59,6 +91,9 @@ The claims are on `plan` in [src/convoy/convoy.stet](src/convoy/convoy.stet).
 
 **Proved of every plan that the library returns:**
 - No truck is over its weight or pallet limit, carries incompatible goods, or has cargo for a town that it can't reach.
+- With roads, each manifest has a run that keeps within its truck's stops and minutes. Its times are those of the
+  quickest ways through the depot and the truck's own towns, and no other order of its stops is home sooner.
+  It stops once at each town that it has cargo for, and nowhere else, and unloads just that town's pallets there.
 - A set is whole on one truck, or stays behind whole.
 - Every requested pallet is listed exactly once, just as it was entered, on a manifest or as deferred. No other is listed.
 - Fewest days go first. At each turn, with the earlier turns' cargo where the manifests have it, no truck could
@@ -70,6 +105,9 @@ The claims are on `plan` in [src/convoy/convoy.stet](src/convoy/convoy.stet).
 - Each essential of each town has one line, in order, whose days follow from the town's stock and the
   manifests, rounded down to a hundredth.
 
+With roads, a truck reaches a town only if it has a way there, and could take cargo just if some order of its
+stops would then keep within its limits.
+
 It's also proved that `plan` refuses a request only if it has one of the mistakes in NOTES.md, and never plans one that has.
 
 **Where the proofs stop:**
@@ -78,19 +116,34 @@ It's also proved that `plan` refuses a request only if it has one of the mistake
 
 **Checked at run time:** each load that the search for room proposes is tested against the trucks' rules
 as it's made. A wrong one would stop the program, and not break a rule or lose the cargo. A blank name, a
-pallet of 0 kg or a negative amount is caught as the value is read or built.
+pallet of 0 kg, a negative amount or a figure that doesn't fit in 32 bits is caught as the value is read or built.
 
 **Only tested:**
 - Ties, which cargo a need gets, the aid groups' turns, and that the search finds room. Small convoys, with
   pallets from 1 to 975 kg, are compared with a slow model that tries every arrangement. Eight-truck plans
-  are compared with a separate ranking in test/full_size.py.
+  are compared with a separate ranking in test/full_size.py. Both are done with roads too.
+- Which order a run takes when several are home equally soon. It's compared with both of those models.
 - Which truck cargo goes on, and that the same request gets the same plan.
 - That planning ends without a panic, even with the largest figures.
 - Which mistake a refusal names, reading and writing JSON, and the report.
 
 **Not promised:** the best packing. When cargo doesn't fit, a bounded search rearranges the trucks to make
 room. It can miss an arrangement on a convoy of any size, and the room may then go to a better-supplied town.
-It misses nothing in the tests' two- and three-truck convoys, but it does on some with more pallets, and
-with eight trucks misses are common. NOTES.md has the figures.
+These are its misses on random requests. A miss is a request in which any cargo was passed over that could have gone.
 
-Eight trucks and 600 pallets take up to a few seconds. Forty trucks and 3,000 pallets take up to about a minute.
+| Roads | Request | Judged by | Misses |
+|-|-|-|-|
+| No | Up to 10 pallets | Trying every arrangement | 0 of 40,000 |
+| No | 2 to 4 trucks, up to 22 pallets | A search 20 times as long | 40 of 5,000 |
+| No | 8 trucks | A search 20 times as long | 8 of 40 |
+| Yes | 2 to 4 trucks, 4 to 22 pallets | An exact search, which gave up on 2 | 0 of 40,000 |
+| Yes | 2 to 4 trucks, 23 to 40 pallets | An exact search, which gave up on 36 | 2 of 1,000 |
+| Yes | 8 trucks, 12 towns, and cargo that's made to just fill them | All of it can go | 4 of 200, by 5 pallets in all |
+| Yes | 8 trucks, 12 towns, 600 pallets | A search at least 10 times as long | 17 of 40 |
+
+A longer search can miss too, so its figures are lower bounds. `max_steps` in src/convoy/repacking.stet trades time
+for fewer misses.
+
+Eight trucks, twelve towns and 600 pallets take up to a few seconds. With roads, 400 such requests took 0.4 s on
+average and 2.4 s at most. Forty trucks and 3,000 pallets take up to about a minute, or with roads and sixty
+towns about two minutes and 500 MB.

@@ -4,7 +4,8 @@
 // Trying every arrangement could take years, so this is a guided ejection search, as used in
 // vehicle routing. A consignment that fits nowhere pushes others off a truck, and those then look
 // for room in turn. Light cargo is pushed off first, and cargo gets harder to push off each time
-// that it's stuck. It can miss an arrangement, most of all a very tight one.
+// that it's stuck. To free a stop or time, all of a town's cargo is pushed off. It can miss an
+// arrangement, most of all a very tight one.
 import random { Rng }
 import ./loading { Loading }
 import ./schedule { Schedule }
