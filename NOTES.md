@@ -1,11 +1,13 @@
 # Notes
 
 ## Open questions
-None.
+- Does a truck's own load count for incompatibility? The ticket that added it doesn't say, but rule 2 covers all
+  that a truck carries, so it does. If diesel is marked incompatible with food, a truck with spare diesel takes no
+  food, and one whose own load has both is refused. To exempt a sealed can, list it as goods of another name.
 
 ## Rules that must always hold
-1. No truck is over its weight limit or its pallet limit.
-2. No truck carries goods that are marked incompatible with each other.
+1. With its own load counted, no truck is over its weight limit or its pallet limit.
+2. No truck carries goods that are marked incompatible with each other, in its cargo or its own load.
 3. No pallet is put on a truck that can't reach its town.
 4. A dependent set travels whole, on one truck, or stays behind whole.
 5. Every requested pallet appears exactly once, on a manifest or deferred with a true reason, and
@@ -15,6 +17,7 @@ None.
 7. A town is never shown as having more days of supply than it will have.
 8. No truck is sent on more stops or minutes than it's allowed, or through a town that it can't reach.
 9. A run's times are true, and it unloads every pallet aboard once, at its own town.
+10. A manifest's weight is that of everything aboard.
 
 Rules 1 to 7 hold with roads too. There a truck could take cargo only if its run allows it.
 
@@ -48,6 +51,18 @@ Rules 1 to 7 hold with roads too. There a truck could take cargo only if its run
 - Weights, pallet limits and populations have to fit in 32 bits. A town's daily use, and its stock and days if
   all that's requested arrived, have to fit in 64 bits, which allows about nine trillion units.
 - The same request always gets the same plan.
+
+### A truck's own load
+- It stays aboard for the whole trip. It's never unloaded or deferred, supplies no town, and belongs to no aid group.
+- Wherever the plan uses a truck's weight and pallet limits, it uses what the own load leaves of them. That includes
+  `too_big`, and the convoy's average weight for a pallet space.
+- Cargo that's incompatible with it doesn't go on that truck. For the reasons, it counts like any other incompatible
+  goods aboard, so it can cause `incompatible_load`, but never `too_big` or `too_far` by its goods.
+- These are refused, by the truck's name: an item with unlisted goods, of 0 kg or with a figure that doesn't fit in
+  32 bits, and an own load that alone is over `max_kg` or `max_pallets` or has incompatible goods. Exactly at a limit
+  is allowed.
+- In the report, a truck's title counts its own load's weight and spaces, and the next line lists any items as they
+  were entered. In JSON, a truck that gave `own_load` shows it last, even if it's empty.
 
 ### With roads
 - A request gives `depot`, `roads` and every truck's `max_stops`, `max_minutes` and `minutes_per_stop`, or none of
