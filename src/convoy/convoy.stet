@@ -19,6 +19,7 @@ pub type Town = request.Town
 pub type Essential = request.Essential
 pub type Road = request.Road
 pub type Truck = request.Truck
+pub type OwnItem = request.OwnItem
 pub type Pallet = request.Pallet
 pub type Name = request.Name
 pub type Kilograms = request.Kilograms

@@ -33,7 +33,11 @@ pub data Truck {
   max_stops: u32? = none,
   max_minutes: u32? = none,
   minutes_per_stop: u32? = none,
+  own_load: List<OwnItem>? = none,  // It's optional so that JSON shows it just if it was given.
 }
+
+// Something that a truck carries for itself, such as spare diesel, and never unloads.
+pub data OwnItem { goods: Name, kg: Kilograms, spaces: u32 }
 
 pub data Pallet {
   id: Name,
@@ -53,19 +57,20 @@ pub Pallet is Json
 // `incompatible` would silently drop a rule.
 pub fn Request.from_json(source: [u8]) -> Request fails json.Error {
   json.decode_strict<Request>(source) catch mistake {
-    owner = owner_of_figure(mistake.path, source) else fail mistake
+    owner = owner_of_field(mistake.path, source) else fail mistake
     fail json.Error { ..mistake, path: "{mistake.path} of {owner}" }
   }
 }
 
-// Names the truck or the road, if a path such as `roads[2].minutes` leads to a figure for runs.
-fn owner_of_figure(path: Str, source: [u8]) -> Text? {
+// Names the truck or the road, if a path such as `roads[2].minutes` leads to a figure for runs or
+// into an own load.
+fn owner_of_field(path: Str, source: [u8]) -> Text? {
   (list, some(rest)) = path.cut('[') else return none
   (position, some(field)) = rest.cut_text("].") else return none
   document = json.parse(source) catch _ { return none }
   owner = document.at(list).item(try position.to_int())
-  match (list, field) {
-    ("trucks", "max_stops" | "max_minutes" | "minutes_per_stop") =>
+  match (list, field.cut('[').0) {
+    ("trucks", "max_stops" | "max_minutes" | "minutes_per_stop" | "own_load") =>
       "truck '{try owner.at("name").as_text()}'"
     ("roads", "minutes") => road_name(try owner.at("from").as_text(), try owner.at("to").as_text())
     else => none
@@ -78,6 +83,14 @@ pub spec fn Road.joins(self, a: Text, b: Text) -> Bool {
 
 pub fn Road.name(self) -> Text { road_name(@from, @to) }
 fn road_name(from: Str, to: Str) -> Text { "the road from '{from}' to '{to}'" }
+
+pub fn Truck.own_items(self) -> [OwnItem] {
+  items = @own_load else return []
+  items
+}
+
+pub fn Truck.own_kg(self) -> Int { @own_items().sum(item => Int(item.kg)) }
+pub fn Truck.own_spaces(self) -> Int { @own_items().sum(item => Int(item.spaces)) }
 
 // Returns what this pallet adds to a town's stock of an essential.
 pub fn Pallet.amount_for(self, town: Str, essential: Str) -> Amount {

@@ -56,3 +56,31 @@ test "a figure for runs that can't be read is refused by its truck or road" {
   expect error_after(`"trucks"`, roads)
     .starts_with("roads[0].minutes of the road from 'Base' to 'Arden': must be ")
 }
+
+test "an own load is read in order, and an empty one still counts as given" {
+  items = `[{"goods": "fuel", "kg": 400, "spaces": 1}, {"goods": "fuel", "kg": 90, "spaces": 0}]`
+  given =
+    [items, "[]"].map(list => source.replace(`"name": "T1"`, `"name": "T1", "own_load": ` + list))
+  expect Request.from_json(given[0]).trucks[0].own_load
+    == [OwnItem { goods: "fuel", kg: 400, spaces: 1 }, OwnItem { goods: "fuel", kg: 90, spaces: 0 }]
+  expect Request.from_json(given[1]).trucks[0].own_load == []
+  expect Request.from_json(source).trucks[0].own_load is none
+}
+
+fn error_in_item(written: Str, replacement: Str) -> Text {
+  item = `{"goods": "fuel", "kg": 400, "spaces": 1}`.replace(written, replacement)
+  error_after(`"name": "T1"`, `"own_load": [` + item + `], "name": "T1"`)
+}
+
+test "an item of an own load that can't be read is refused by its truck" {
+  expect error_in_item("400", "0") == "trucks[0].own_load[0].kg of truck 'T1': must be at least 1"
+  expect error_in_item("fuel", " ") == "trucks[0].own_load[0].goods of truck 'T1': can't be blank"
+  expect error_in_item(`, "spaces": 1`, "")
+    .starts_with("trucks[0].own_load[0].spaces of truck 'T1': ")
+
+  figure = each("-1", "4294967296", "1.5")
+  expect error_in_item("400", figure)
+    .starts_with("trucks[0].own_load[0].kg of truck 'T1': must be ")
+  expect error_in_item("1", figure)
+    .starts_with("trucks[0].own_load[0].spaces of truck 'T1': must be ")
+}

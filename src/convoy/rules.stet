@@ -1,7 +1,19 @@
 // The words in which the library's promises are stated. Only claims use these, and the planning
 // code works each of them out for itself.
 import ./driving { can_run, has_way, links_for, place_of, places_of }
-import ./request { Pallet, Request, Town, Truck }
+import ./request { OwnItem, Pallet, Request, Town, Truck }
+
+pub spec fn own_load_of(truck: Truck) -> [OwnItem] {
+  if truck.own_load is some(items) { items } else { [] }
+}
+
+pub spec fn own_kg_of(truck: Truck) -> Int { own_load_of(truck).sum(item => item.kg) }
+pub spec fn own_spaces_of(truck: Truck) -> Int { own_load_of(truck).sum(item => item.spaces) }
+
+// Says that the truck keeps its rules before any cargo is loaded.
+pub spec fn can_carry_own_load(truck: Truck) -> Bool {
+  own_kg_of(truck) <= truck.max_kg and own_spaces_of(truck) <= truck.max_pallets
+}
 
 pub spec fn is_within_limits(truck: Truck, pallets: [Pallet]) -> Bool {
   pallets.sum(pallet => pallet.kg) <= truck.max_kg and pallets.size <= truck.max_pallets

@@ -1,5 +1,5 @@
 // Short ways to write the parts of a request, for all the tests.
-import ./request { Amount, Essential, Kilograms, Pallet, Request, Road, Town, Truck }
+import ./request { Amount, Essential, Kilograms, OwnItem, Pallet, Request, Road, Town, Truck }
 
 // Returns a town of 100 people who use 1 unit of water a day each.
 pub fn town(name: Str, water: Amount) -> Town {
@@ -10,6 +10,19 @@ pub fn town(name: Str, water: Amount) -> Town {
 pub fn truck(name: Str, max_kg: u32, max_pallets: u32, reaches: Str = "Arden Brill") -> Truck {
   Truck { name, max_kg, max_pallets, reaches: reaches.words().map(word => Text(word)) }
 }
+
+// Gives the truck an own load that's written as "fuel 400 1, water 40 0": goods, kg and spaces.
+pub fn carrying(plain: Truck, written: Str) -> Truck {
+  var own_load = List<OwnItem>()
+  for item in written.split(',') {
+    [goods, kg, spaces] = item.words().list() else panic("an item has goods and two figures")
+    own_load.push(OwnItem { goods, kg: figure(kg), spaces: figure(spaces) })
+  }
+
+  Truck { ..plain, own_load }
+}
+
+fn figure(written: Str) -> u32 { u32(written.to_int() else panic("a figure is a number")) }
 
 // Returns a pallet that supplies no essential.
 pub fn pallet(id: Str, goods: Str, kg: Kilograms = 100, to: Str = "Arden") -> Pallet {
@@ -44,7 +57,7 @@ pub fn with_roads(request: Request, written: Str) -> Request {
   var roads = List<Road>()
   for road in written.split(',') {
     [from, to, minutes] = road.words().list() else panic("a road has two ends and its minutes")
-    roads.push(Road { from, to, minutes: u32(minutes.to_int() else panic("minutes are a number")) })
+    roads.push(Road { from, to, minutes: figure(minutes) })
   }
 
   Request { ..request, depot: "Base", roads }

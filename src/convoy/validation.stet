@@ -1,7 +1,7 @@
 // Refuses a request whose parts don't agree. Most of these are typing mistakes that would otherwise
 // give a plan that looks right, with a set split or a town passed over.
 import ./request { Essential, Pallet, Request, Road, Town, Truck }
-import ./rules { supplied, times_listed }
+import ./rules { can_carry_own_load, own_load_of, supplied, times_listed }
 
 // A run's order is found by trying them all, so a higher limit would need another method.
 const most_stops = 6
@@ -23,6 +23,8 @@ pub type Problem =
   | road_to_itself(Road)
   | road_takes_no_time(Road)
   | repeated_road(Road)
+  | own_load_too_heavy(truck: Text, kg: Int)
+  | own_load_too_bulky(truck: Text, spaces: Int)
 
 pub Problem is Shown {
   fn text(self) -> Text {
@@ -45,6 +47,9 @@ pub Problem is Shown {
       :road_to_itself(road) => "{road.name()} joins a place to itself"
       :road_takes_no_time(road) => "{road.name()} must take at least 1 minute"
       :repeated_road(road) => "{road.name()} joins the same places as an earlier road"
+      :own_load_too_heavy(truck, kg) =>
+        "the own load of truck '{truck}' weighs {kg} kg, which is over its max_kg"
+      :own_load_too_bulky(truck, spaces) => "the own load of truck '{truck}' takes {spaces.with_noun("space", "spaces")}, which is over its max_pallets"
     }
   }
 }
@@ -55,6 +60,7 @@ pub spec fn is_valid(request: Request) -> Bool {
     and names_only_what_is_listed(request)
     and has_proper_sets(request.pallets)
     and is_valid_for_runs(request)
+    and every truck in request.trucks { has_proper_own_load(request, truck) }
     and every town in request.towns {
       every name, essential in town.essentials {
         not name.is_blank() and has_small_figures(town, name, essential, request.pallets)
@@ -99,6 +105,10 @@ spec fn has_proper_sets(pallets: [Pallet]) -> Bool {
       }
     }
   }
+}
+
+spec fn has_proper_own_load(request: Request, truck: Truck) -> Bool {
+  can_carry_own_load(truck) and every item in own_load_of(truck) { request.goods.has(item.goods) }
 }
 
 spec fn has_small_figures(town: Town, name: Text, essential: Essential, pallets: [Pallet]) -> Bool {
@@ -181,6 +191,7 @@ pub fn validate(request: Request) fails Problem {
   }
 
   validate_for_runs(request)
+  for truck in request.trucks { validate_own_load(request, truck) }
 }
 
 fn distinct_names(kind: Str, names: [Text]) -> Set<Text> fails Problem {
@@ -285,4 +296,19 @@ fn validate_roads(roads: [Road], depot: Text, towns: [Town]) fails Problem {
     if not joined.add((road.from, road.to)) { fail :repeated_road(road) }
     joined.add((road.to, road.from))
   }
+}
+
+fn validate_own_load(request: Request, truck: Truck) fails Problem {
+  claim succeeds == has_proper_own_load(request, truck)
+
+  for item in truck.own_items() {
+    if not request.goods.has(item.goods) {
+      fail :unknown_goods("the own load of truck '{truck.name}'", item.goods)
+    }
+  }
+
+  kg = truck.own_kg()
+  if kg > truck.max_kg { fail :own_load_too_heavy(truck.name, kg) }
+  spaces = truck.own_spaces()
+  if spaces > truck.max_pallets { fail :own_load_too_bulky(truck.name, spaces) }
 }

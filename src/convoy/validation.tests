@@ -1,5 +1,5 @@
 import ./request { Amount }
-import ./samples { in_set, limited, pallet, request_for, town, truck, water, with_roads }
+import ./samples { carrying, in_set, limited, pallet, request_for, town, truck, water, with_roads }
 
 test "a request whose parts agree is accepted, even an empty one" {
   pump = [in_set("well", pallet("P", "pump")), in_set("well", pallet("H", "hoses"))]
@@ -146,4 +146,17 @@ test refusal_of_roads {
   "Base Base 5"                 => "the road from 'Base' to 'Base' joins a place to itself"
   "Base Arden 5, Base Arden 6"  => "the road from 'Base' to 'Arden' joins the same places as an earlier road"
   "Base Arden 5, Arden Base 5"  => "the road from 'Arden' to 'Base' joins the same places as an earlier road"
+}
+
+fn refusal_of_own_load(written: Str) -> Text {
+  refusal(request_for([truck("Van", 1, 1), carrying(truck("Lorry", 900, 2), written)], []))
+}
+
+test refusal_of_own_load {
+  "fuel 400 2, fuel 500 0"      => "accepted"
+  "fuel 400 2, fuel 501 0"      => "the own load of truck 'Lorry' weighs 901 kg, which is over its max_kg"
+  "fuel 400 2, pump 500 1"      => "the own load of truck 'Lorry' takes 3 spaces, which is over its max_pallets"
+  "fuel 1 0, Pump 1 0"          => "the own load of truck 'Lorry' names the goods 'Pump', which aren't listed"
+  "fuel 4294967295 0, fuel 1 0" => "the own load of truck 'Lorry' weighs 4294967296 kg, which is over its max_kg"
+  "fuel 1 4294967295, fuel 1 1" => "the own load of truck 'Lorry' takes 4,294,967,296 spaces, which is over its max_pallets"
 }
