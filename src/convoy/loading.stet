@@ -7,8 +7,8 @@ import ./consignment { Consignment }
 import ./driving { can_run, place_of, places_of, run_shortens }
 import ./request { Name, Pallet, Request, Town, Truck }
 import ./rules {
-  can_carry, has_no_marked_pair, has_whole_sets, is_among, reaches_all, supplied, times_listed,
-  with_its_set,
+  can_carry, can_carry_own_load, has_no_marked_pair, has_whole_sets, is_among, own_kg_of,
+  own_spaces_of, reaches_all, supplied, times_listed, with_its_set,
 }
 import ./runs { Driver, stops_for }
 import ./ways { place_named }
@@ -16,8 +16,8 @@ import ./ways { place_named }
 // `truck` is a position in the request's trucks, or none while the consignment waits.
 pub data Cargo { consignment: Consignment, truck: Size? = none }
 
-// What's on one truck. `aboard` has positions in the Loading's cargo, and `stops` has their towns'
-// numbers as places.
+// The cargo on one truck, without its own load. `aboard` has positions in the Loading's cargo, and
+// `stops` has their towns' numbers as places.
 pub data Hold {
   aboard: List<Size> = [],
   kg: Int = 0,
@@ -57,8 +57,9 @@ pub type Loading {
 
   // Each truck keeps to its limits and its towns, and has no incompatible goods.
   claim every truck, hold in @holds {
-    hold.kg <= @request.trucks[truck].max_kg
-      and hold.pallet_count <= @request.trucks[truck].max_pallets
+    own_kg_of(@request.trucks[truck]) + hold.kg <= @request.trucks[truck].max_kg
+      and own_spaces_of(@request.trucks[truck]) + hold.pallet_count
+        <= @request.trucks[truck].max_pallets
   }
   claim every each_one in @cargo {
     if each_one.truck is some(truck) {
@@ -260,6 +261,7 @@ pub spec fn Loading.is_full(self) -> Bool {
 }
 
 pub fn Loading.new(take request: Request) -> Loading {
+  proved require every truck in request.trucks { can_carry_own_load(truck) }
   claim identical(result.request, old request)
   claim every each_one in result.cargo { each_one.truck is none }
 
@@ -270,11 +272,11 @@ pub fn Loading.new(take request: Request) -> Loading {
 }
 
 pub fn Loading.spare_kg(self, truck: Size) -> Int {
-  @request.trucks[truck].max_kg - @holds[truck].kg
+  @request.trucks[truck].kg_for_cargo() - @holds[truck].kg
 }
 
 pub fn Loading.spare_pallets(self, truck: Size) -> Int {
-  @request.trucks[truck].max_pallets - @holds[truck].pallet_count
+  @request.trucks[truck].spaces_for_cargo() - @holds[truck].pallet_count
 }
 
 pub fn Loading.has_room(self, item: Size, truck: Size) -> Bool {
@@ -282,11 +284,11 @@ pub fn Loading.has_room(self, item: Size, truck: Size) -> Bool {
   added.kg <= @spare_kg(truck) and added.pallets.size <= @spare_pallets(truck)
 }
 
-// Says whether the truck would have room if it were empty.
+// Says whether the truck would have room if it had no other cargo.
 pub fn Loading.is_big_enough(self, item: Size, truck: Size) -> Bool {
   added = @cargo[item].consignment
   limits = @request.trucks[truck]
-  added.kg <= limits.max_kg and added.pallets.size <= limits.max_pallets
+  added.kg <= limits.kg_for_cargo() and added.pallets.size <= limits.spaces_for_cargo()
 }
 
 pub fn Loading.reaches(self, item: Size, truck: Size) -> Bool {

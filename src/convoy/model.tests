@@ -3,7 +3,8 @@
 // convoys.
 import random
 import ./convoy {
-  Amount, Essential, Kilograms, Pallet, Plan, Reason, Request, Road, Run, Stop, Town, Truck,
+  Amount, Essential, Kilograms, OwnItem, Pallet, Plan, Reason, Request, Road, Run, Stop, Town,
+  Truck,
 }
 import ./samples
 
@@ -100,6 +101,37 @@ fn random_request_with_roads(seed: Int, truck_count: Int, scale: Scale) -> Reque
   with_random_roads(random_request(seed, truck_count, scale, 3 + seed.floor_mod(3)), seed)
 }
 
+// Gives most trucks up to three items, which may leave no room for cargo.
+fn with_random_own_loads(take request: Request, seed: Int, scale: Scale) -> Request {
+  var rng = random.new(seed ^ 1)
+  for edit truck in request.trucks {
+    if rng.chance(0.2) { continue }
+    truck.own_load = []
+    for _ in 0..rng.below(4) {
+      item = OwnItem {
+        goods: "water",
+        kg: scale.pallet_kg[rng.below(scale.pallet_kg.size)],
+        spaces: u32(rng.below(3)),
+      }
+
+      loaded = Truck { ..truck, own_load: own_items(truck) + [item] }
+      if has_room(loaded, []) { truck = loaded }
+    }
+  }
+
+  request
+}
+
+// Every other one has roads.
+fn random_request_with_own_loads(seed: Int, truck_count: Int, scale: Scale) -> Request {
+  plain = random_request(seed, truck_count, scale)
+  with_random_own_loads(
+    if seed % 2 == 0 { plain } else { with_random_roads(plain, seed) },
+    seed,
+    scale,
+  )
+}
+
 fn places_of(request: Request) -> List<Text> {
   request.towns.map(town => Text(town.name)) + ["Base"]
 }
@@ -172,8 +204,15 @@ fn can_finish(request: Request, truck: Truck, load: [Pallet]) -> Bool {
     and run.minutes <= max_minutes
 }
 
+fn own_items(truck: Truck) -> List<OwnItem> { truck.own_load else [] }
+fn kg_left(truck: Truck) -> Int { truck.max_kg - own_items(truck).sum(item => Int(item.kg)) }
+
+fn spaces_left(truck: Truck) -> Int {
+  truck.max_pallets - own_items(truck).sum(item => Int(item.spaces))
+}
+
 fn has_room(truck: Truck, load: [Pallet]) -> Bool {
-  load.sum(pallet => Int(pallet.kg)) <= truck.max_kg and load.size <= truck.max_pallets
+  load.sum(pallet => Int(pallet.kg)) <= kg_left(truck) and load.size <= spaces_left(truck)
 }
 
 fn is_compatible(request: Request, load: [Pallet]) -> Bool {
@@ -231,8 +270,8 @@ fn rank(request: Request, aboard: [Pallet], unit: [Pallet]) -> (F64, Int, Int, F
       )
       .min()
     else panic("a unit has a pallet")
-  kg_per_space = request.trucks.sum(truck => Int(truck.max_kg))
-    / request.trucks.sum(truck => Int(truck.max_pallets))
+  spaces = request.trucks.sum(spaces_left)
+  kg_per_space = if spaces == 0 { 0 } else { request.trucks.sum(kg_left) / spaces }
   room = max(unit.sum(pallet => Int(pallet.kg)), unit.size * kg_per_space)
 
   var lowest = (F64.infinity(), 0, 0, 0.0, group_kg), place = 0
@@ -297,7 +336,9 @@ fn expect_rules_kept(request: Request, plan: Plan) {
   for manifest in plan.manifests {
     expect is_allowed(request, manifest.truck, manifest.pallets)
     expect manifest.run == model_run(request, manifest.truck, manifest.pallets)
-    expect manifest.kg == manifest.pallets.sum(pallet => Int(pallet.kg))
+    expect manifest.kg
+      == manifest.pallets.sum(pallet => Int(pallet.kg))
+        + own_items(manifest.truck).sum(item => Int(item.kg))
     for pallet in manifest.pallets {
       expect unit_of(request, pallet).all(member => manifest.pallets.has(member))
     }
@@ -399,4 +440,37 @@ test "small convoys with roads leave nothing behind that any arrangement had roo
     expect (seed, convoy.plan(request).turns.map(turn => turn.pallet_ids))
       == (seed, model_turns(request))
   }
+}
+
+test "every plan with own loads keeps the rules" (seed: Int) {
+  request = random_request_with_own_loads(seed, each(1..5), each(alike, mixed))
+  expect_rules_kept(request, convoy.plan(request))
+}
+
+test "small convoys with own loads leave nothing behind that any arrangement had room for" {
+  set_time_limit(120s)
+  scale = each(alike, mixed)
+  for seed in 0..300 {
+    request = random_request_with_own_loads(seed, 1 + seed / 2 % 4, scale)
+    expect (seed, convoy.plan(request).turns.map(turn => turn.pallet_ids))
+      == (seed, model_turns(request))
+  }
+}
+
+test "own loads give the plan that lowering the limits by hand did" (seed: Int) {
+  request = random_request_with_own_loads(seed, each(2..5), each(alike, mixed))
+  lowered = request.trucks.map(truck => Truck {
+    ..truck,
+    max_kg: u32(kg_left(truck)),
+    max_pallets: u32(spaces_left(truck)),
+    own_load: none,
+  })
+
+  var by_hand = convoy.plan(Request { ..request, trucks: lowered })
+  for at, truck in request.trucks {
+    by_hand.manifests[at].truck = truck
+    by_hand.manifests[at].kg += truck.max_kg - kg_left(truck)
+  }
+
+  expect convoy.plan(request) == by_hand
 }

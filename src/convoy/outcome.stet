@@ -4,7 +4,8 @@ import ./needs { Days, is_days_of }
 import ./reasons { Reason }
 import ./request { Amount, Pallet, Request, Town, Truck }
 import ./rules {
-  can_carry, essentials_of, has_whole_sets, is_among, supplied, times_listed, with_its_set,
+  can_carry, essentials_of, has_whole_sets, is_among, kg_aboard, supplied, times_listed,
+  with_its_set,
 }
 import ./runs { Run }
 
@@ -15,7 +16,7 @@ pub data Plan {
   turns: List<Turn>,  // What was chosen, first to last.
 }
 
-// It has a `run` just if the request has roads.
+// Its `kg` includes the truck's own load. It has a `run` just if the request has roads.
 pub data Manifest { truck: Truck, kg: Int, pallets: List<Pallet>, run: Run? = none }
 
 pub data Deferred { pallet: Pallet, reason: Reason }
@@ -40,7 +41,7 @@ pub Plan is Json
 pub spec fn Plan.has_safe_trucks(self, request: Request) -> Bool {
   @manifests.size == request.trucks.size and every at, manifest in @manifests {
     identical(manifest.truck, request.trucks[at])
-      and manifest.kg == manifest.pallets.sum(pallet => pallet.kg)
+      and manifest.kg == kg_aboard(manifest.truck, manifest.pallets)
       and can_carry(request, manifest.truck, manifest.pallets)
   }
 }

@@ -7,7 +7,7 @@ import ./outcome { Deferred, Manifest, Plan, Supply }
 import ./reasons
 import ./repacking { Repacker }
 import ./request { Request }
-import ./rules { can_carry, has_whole_sets, is_among, supplied, times_listed }
+import ./rules { can_carry, has_whole_sets, is_among, kg_aboard, supplied, times_listed }
 import ./stowing { best_truck }
 import ./validation { Problem }
 
@@ -99,7 +99,7 @@ fn list_manifests(loading: Loading) -> List<Manifest> {
   claim every at, manifest in result {
     identical(manifest.truck, loading.request.trucks[at])
       and identical(manifest.pallets, load_of(loading.cargo, at))
-      and manifest.kg == manifest.pallets.sum(pallet => pallet.kg)
+      and manifest.kg == kg_aboard(manifest.truck, manifest.pallets)
       and can_carry(loading.request, manifest.truck, manifest.pallets)
       and has_whole_sets(loading.request.pallets, manifest.pallets)
   }
@@ -122,7 +122,7 @@ fn list_manifests(loading: Loading) -> List<Manifest> {
 
     pallets = loading.pallets_on(at)
     run = loading.drivers[at].map(driver => driver.run_with(pallets, loading.request, truck))
-    manifests.push(Manifest { truck, kg: loading.holds[at].kg, pallets, run })
+    manifests.push(Manifest { truck, kg: truck.own_kg() + loading.holds[at].kg, pallets, run })
   }
 
   manifests

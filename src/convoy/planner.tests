@@ -1,7 +1,9 @@
 import ./reasons { Reason }
 import ./request { Amount, Essential, Kilograms, Pallet, Town, Truck }
 import ./runs { Run, Stop }
-import ./samples { ids, in_set, limited, pallet, request_for, town, truck, water, with_roads }
+import ./samples {
+  carrying, ids, in_set, limited, pallet, request_for, town, truck, water, with_roads,
+}
 
 fn deferred_for(trucks: [Truck], pallets: [Pallet]) -> List<(Text, Reason)> {
   plan(request_for(trucks, pallets)).deferred.map(left => (left.pallet.id, left.reason))
@@ -188,4 +190,30 @@ test "the longest roads and stops get a plan" {
   result = plan(with_roads(request_for(trucks, [water("A"), water("B", "Brill")]), roads))
   expect result.manifests.map(manifest => manifest.run?.minutes) == [0, Int(most)]
   expect result.deferred.map(left => left.reason) == [:too_far]
+}
+
+test "cargo gets what an own load leaves, and the manifest weighs both" {
+  lorry = carrying(truck("T", 900, 4), "pump 300 0, pump 200 2")
+  pallets = [
+    water("A1", kg: 300),
+    water("A2", kg: 401),
+    pallet("X1", "tents", 101),
+    pallet("X2", "tents"),
+  ]
+  result = plan(request_for([lorry], pallets))
+  expect result.manifests.map(manifest => (ids(manifest.pallets), manifest.kg)) == [("A1 X2", 900)]
+  expect result.deferred.map(left => left.reason) == [:too_big, :no_room]
+
+  well = ["P1", "P2", "P3"].map(id => in_set("well", pallet(id, "pump")))
+  expect deferred_for([lorry], well[..2] + [pallet("X", "tents")]) == [("X", :no_room)]
+  expect deferred_for([lorry], well) == [("P1", :too_big), ("P2", :too_big), ("P3", :too_big)]
+}
+
+test "a truck's own water supplies no town, and may fill the truck" {
+  most = u32.max_value()
+  result =
+    plan(request_for([carrying(truck("T", most, most), "water {most} {most}")], [water("W")]))
+  expect result.manifests.map(manifest => (ids(manifest.pallets), manifest.kg)) == [("", Int(most))]
+  expect result.deferred.map(left => left.reason) == [:too_big]
+  expect result.supply.all(line => line.delivered == 0)
 }

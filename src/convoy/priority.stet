@@ -99,8 +99,8 @@ fn demand_for(need: Need, loading: Loading, kg_per_space: Int) -> Demand {
 }
 
 fn average_kg_per_space(trucks: [Truck]) -> Int {
-  spaces = trucks.sum(truck => Int(truck.max_pallets))
-  if spaces == 0 { 0 } else { trucks.sum(truck => Int(truck.max_kg)) / spaces }
+  spaces = trucks.sum(truck => truck.spaces_for_cargo())
+  if spaces == 0 { 0 } else { trucks.sum(truck => truck.kg_for_cargo()) / spaces }
 }
 
 pub spec fn Queue.may_choose(self, loading: Loading, item: Int) -> Bool {

@@ -92,6 +92,10 @@ pub fn Truck.own_items(self) -> [OwnItem] {
 pub fn Truck.own_kg(self) -> Int { @own_items().sum(item => Int(item.kg)) }
 pub fn Truck.own_spaces(self) -> Int { @own_items().sum(item => Int(item.spaces)) }
 
+// These are what the own load leaves of the truck's limits.
+pub fn Truck.kg_for_cargo(self) -> Int { @max_kg - @own_kg() }
+pub fn Truck.spaces_for_cargo(self) -> Int { @max_pallets - @own_spaces() }
+
 // Returns what this pallet adds to a town's stock of an essential.
 pub fn Pallet.amount_for(self, town: Str, essential: Str) -> Amount {
   if @town == town and @supplies.get(essential) is some(amount) { amount } else { 0 }

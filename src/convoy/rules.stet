@@ -15,8 +15,14 @@ pub spec fn can_carry_own_load(truck: Truck) -> Bool {
   own_kg_of(truck) <= truck.max_kg and own_spaces_of(truck) <= truck.max_pallets
 }
 
+// Returns the weight of everything aboard, when these pallets are the truck's cargo.
+pub spec fn kg_aboard(truck: Truck, pallets: [Pallet]) -> Int {
+  own_kg_of(truck) + pallets.sum(pallet => pallet.kg)
+}
+
 pub spec fn is_within_limits(truck: Truck, pallets: [Pallet]) -> Bool {
-  pallets.sum(pallet => pallet.kg) <= truck.max_kg and pallets.size <= truck.max_pallets
+  kg_aboard(truck, pallets) <= truck.max_kg
+    and own_spaces_of(truck) + pallets.size <= truck.max_pallets
 }
 
 pub spec fn reaches_all(request: Request, truck: Truck, pallets: [Pallet]) -> Bool {
