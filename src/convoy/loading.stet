@@ -8,7 +8,7 @@ import ./driving { can_run, place_of, places_of, run_shortens }
 import ./request { Name, Pallet, Request, Town, Truck }
 import ./rules {
   can_carry, can_carry_own_load, has_no_marked_pair, has_whole_sets, is_among, own_kg_of,
-  own_spaces_of, reaches_all, supplied, times_listed, with_its_set,
+  own_spaces_of, reaches_all, suits_own_load, supplied, times_listed, with_its_set,
 }
 import ./runs { Driver, stops_for }
 import ./ways { place_named }
@@ -64,6 +64,7 @@ pub type Loading {
   claim every each_one in @cargo {
     if each_one.truck is some(truck) {
       reaches_all(@request, @request.trucks[truck], each_one.consignment.pallets)
+        and suits_own_load(@request, @request.trucks[truck], each_one.consignment.pallets)
     }
   }
   claim every a in @cargo {
@@ -261,7 +262,7 @@ pub spec fn Loading.is_full(self) -> Bool {
 }
 
 pub fn Loading.new(take request: Request) -> Loading {
-  proved require every truck in request.trucks { can_carry_own_load(truck) }
+  proved require every truck in request.trucks { can_carry_own_load(request, truck) }
   claim identical(result.request, old request)
   claim every each_one in result.cargo { each_one.truck is none }
 
@@ -352,14 +353,29 @@ pub fn Loading.clash(self, item: Size, other: Size) -> Bool {
   )
 }
 
+pub fn Loading.clashes_with_own_load(self, item: Size, truck: Size) -> Bool {
+  claim result
+    == not suits_own_load(@request, @request.trucks[truck], @cargo[item].consignment.pallets)
+
+  added = @cargo[item].consignment
+  carrier = @request.trucks[truck]
+  @request.incompatible.any(
+    ((first, second)) => (carrier.has_own_goods(first) and added.has_goods(second))
+      or (carrier.has_own_goods(second) and added.has_goods(first))
+  )
+}
+
+// Says whether the consignment has to be kept apart from anything aboard, own load included.
 pub fn Loading.clashes_with_load(self, item: Size, truck: Size) -> Bool {
   spec added = @cargo[item].consignment.pallets
   spec together = load_of(@cargo, truck) + added
   claim if item < @cargo.size and has_no_marked_pair(@request, added, added) {
-    result == not has_no_marked_pair(@request, together, together)
+    result
+      == not (has_no_marked_pair(@request, together, together)
+        and suits_own_load(@request, @request.trucks[truck], together))
   }
 
-  @holds[truck].aboard.any(other => @clash(item, other))
+  @clashes_with_own_load(item, truck) or @holds[truck].aboard.any(other => @clash(item, other))
 }
 
 // Says whether the truck can take this consignment on top of what it carries now.

@@ -104,19 +104,21 @@ fn random_request_with_roads(seed: Int, truck_count: Int, scale: Scale) -> Reque
 // Gives most trucks up to three items, which may leave no room for cargo.
 fn with_random_own_loads(take request: Request, seed: Int, scale: Scale) -> Request {
   var rng = random.new(seed ^ 1)
-  for edit truck in request.trucks {
+  for at in 0..request.trucks.size {
     if rng.chance(0.2) { continue }
-    truck.own_load = []
+    var truck = Truck { ..request.trucks[at], own_load: [] }
     for _ in 0..rng.below(4) {
       item = OwnItem {
-        goods: "water",
+        goods: goods_names[rng.below(4)],
         kg: scale.pallet_kg[rng.below(scale.pallet_kg.size)],
         spaces: u32(rng.below(3)),
       }
 
       loaded = Truck { ..truck, own_load: own_items(truck) + [item] }
-      if has_room(loaded, []) { truck = loaded }
+      if has_room(loaded, []) and is_compatible_on(request, loaded, []) { truck = loaded }
     }
+
+    request.trucks[at] = truck
   }
 
   request
@@ -219,9 +221,14 @@ fn is_compatible(request: Request, load: [Pallet]) -> Bool {
   load.all(a => load.all(b => not request.incompatible.has((a.goods, b.goods))))
 }
 
+fn is_compatible_on(request: Request, truck: Truck, load: [Pallet]) -> Bool {
+  aboard = own_items(truck).map(item => item.goods) + load.map(pallet => pallet.goods)
+  not request.incompatible.any(((first, second)) => aboard.has(first) and aboard.has(second))
+}
+
 fn is_allowed(request: Request, truck: Truck, load: [Pallet]) -> Bool {
   has_room(truck, load)
-    and is_compatible(request, load)
+    and is_compatible_on(request, truck, load)
     and load.all(pallet => can_reach(request, truck, pallet.town))
     and can_finish(request, truck, load)
 }
@@ -311,10 +318,17 @@ fn model_reason(request: Request, plan: Plan, unit: [Pallet]) -> Reason {
   if reaching.is_empty() { return :unreachable }
   if not is_compatible(request, unit) { return :incompatible_set }
   if reaching.all(manifest => not has_room(manifest.truck, unit)) { return :too_big }
-  if reaching.all(manifest => not is_allowed(request, manifest.truck, unit)) { return :too_far }
+  if not reaching.any(
+    manifest => has_room(manifest.truck, unit) and can_finish(request, manifest.truck, unit)
+  ) {
+    return :too_far
+  }
+
   for manifest in reaching {
     load = manifest.pallets + unit
-    if has_room(manifest.truck, load) and is_compatible(request, load) { return :run_full }
+    if has_room(manifest.truck, load) and is_compatible_on(request, manifest.truck, load) {
+      return :run_full
+    }
   }
 
   if reaching.all(manifest => not has_room(manifest.truck, manifest.pallets + unit)) {
@@ -457,8 +471,12 @@ test "small convoys with own loads leave nothing behind that any arrangement had
   }
 }
 
-test "own loads give the plan that lowering the limits by hand did" (seed: Int) {
-  request = random_request_with_own_loads(seed, each(2..5), each(alike, mixed))
+test "own loads that clash with nothing give the plan that lowering the limits did" (seed: Int) {
+  var request = random_request_with_own_loads(seed, each(2..5), each(alike, mixed))
+  for edit truck in request.trucks {
+    truck.own_load = own_items(truck).map(item => OwnItem { ..item, goods: "water" })
+  }
+
   lowered = request.trucks.map(truck => Truck {
     ..truck,
     max_kg: u32(kg_left(truck)),

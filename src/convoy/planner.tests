@@ -217,3 +217,18 @@ test "a truck's own water supplies no town, and may fill the truck" {
   expect result.deferred.map(left => left.reason) == [:too_big]
   expect result.supply.all(line => line.delivered == 0)
 }
+
+test "cargo doesn't ride with an own load that it's incompatible with" {
+  (own, sent) = each(("fuel", "water"), ("water", "fuel"))
+  lorry = carrying(truck("T", 900, 9), "pump 1 0, {own} 1 0")
+  camp = [in_set("camp", pallet("X", "tents")), in_set("camp", pallet("B", sent))]
+  expect deferred_for([lorry], [pallet("A", sent), pallet("Y", "tents")] + camp)
+    == [("A", :incompatible_load), ("X", :incompatible_load), ("B", :incompatible_load)]
+}
+
+test "an own load's goods don't make a town too far, or a run full" {
+  lorry = limited(carrying(truck("Lorry", 900, 9), "fuel 1 0"), 1, 100)
+  pallets = [pallet("X", "tents"), water("B", "Brill")]
+  expect reasons_on_roads([lorry], pallets) == [:incompatible_load]
+  expect reasons_on_roads([limited(lorry, 1, 99)], pallets) == [:too_far]
+}

@@ -1,8 +1,9 @@
 // Why a consignment stays behind.
 import json { Json }
+import ./driving { can_run, places_of }
 import ./loading { Loading }
 import ./request { Pallet, Request }
-import ./rules { can_carry, has_no_marked_pair, is_within_limits, reaches_all }
+import ./rules { has_no_marked_pair, is_within_limits, reaches_all, suits_own_load }
 
 pub table Reason    | explanation: Str {
   unreachable       | "no truck can reach the town"
@@ -17,7 +18,7 @@ pub table Reason    | explanation: Str {
 pub Reason is Json
 
 // Says that this is why the pallets stay behind, and that no reason above it in the table is.
-// `loads` has what's on each of the request's trucks.
+// `loads` has the cargo on each of the request's trucks.
 pub spec fn Reason.is_true_of(
   self,
   pallets: [Pallet],
@@ -30,7 +31,13 @@ pub spec fn Reason.is_true_of(
     reaches_all(request, truck, pallets) and is_within_limits(truck, pallets)
   }
 
-  fits_when_empty = any truck in request.trucks { can_carry(request, truck, pallets) }
+  // An own load's goods don't count here, since they don't make a town too far.
+  fits_when_empty = is_compatible and any truck in request.trucks {
+    reaches_all(request, truck, pallets)
+      and is_within_limits(truck, pallets)
+      and can_run(request, truck, places_of(request.towns, pallets))
+  }
+
   has_room = any at, truck in request.trucks {
     at < loads.size
       and reaches_all(request, truck, pallets)
@@ -42,6 +49,7 @@ pub spec fn Reason.is_true_of(
       and reaches_all(request, truck, pallets)
       and is_within_limits(truck, loads[at] + pallets)
       and has_no_marked_pair(request, loads[at] + pallets, loads[at] + pallets)
+      and suits_own_load(request, truck, loads[at] + pallets)
   }
 
   match self {

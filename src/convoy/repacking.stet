@@ -15,7 +15,7 @@ import ./ways { place_named }
 // but they're all spent on most consignments that end up deferred.
 const max_steps = 5000
 
-// One consignment. `carriers` are the trucks that could take it if they were empty.
+// One consignment. `carriers` are the trucks that could take it with no other cargo.
 type Piece { kg: Int, pallet_count: Int, kind: Size, town: Size, carriers: List<Size> }
 
 // What's kept throughout a plan. Pieces with the same goods are of one kind, and `clashes[a][b]`
@@ -40,6 +40,7 @@ pub fn Repacker.new(loading: Loading) -> Repacker {
     for truck in 0..loading.holds.size {
       if loading.reaches(item, truck)
           and loading.is_big_enough(item, truck)
+          and not loading.clashes_with_own_load(item, truck)
           and loading.has_time_alone(item, truck) {
         carriers.push(truck)
       }

@@ -92,6 +92,10 @@ pub fn Truck.own_items(self) -> [OwnItem] {
 pub fn Truck.own_kg(self) -> Int { @own_items().sum(item => Int(item.kg)) }
 pub fn Truck.own_spaces(self) -> Int { @own_items().sum(item => Int(item.spaces)) }
 
+pub fn Truck.has_own_goods(self, goods: Str) -> Bool {
+  @own_items().any(item => item.goods == goods)
+}
+
 // These are what the own load leaves of the truck's limits.
 pub fn Truck.kg_for_cargo(self) -> Int { @max_kg - @own_kg() }
 pub fn Truck.spaces_for_cargo(self) -> Int { @max_pallets - @own_spaces() }

@@ -11,8 +11,12 @@ pub spec fn own_kg_of(truck: Truck) -> Int { own_load_of(truck).sum(item => item
 pub spec fn own_spaces_of(truck: Truck) -> Int { own_load_of(truck).sum(item => item.spaces) }
 
 // Says that the truck keeps its rules before any cargo is loaded.
-pub spec fn can_carry_own_load(truck: Truck) -> Bool {
-  own_kg_of(truck) <= truck.max_kg and own_spaces_of(truck) <= truck.max_pallets
+pub spec fn can_carry_own_load(request: Request, truck: Truck) -> Bool {
+  own_kg_of(truck) <= truck.max_kg
+    and own_spaces_of(truck) <= truck.max_pallets
+    and every a in own_load_of(truck) {
+      every b in own_load_of(truck) { not request.incompatible.has((a.goods, b.goods)) }
+    }
 }
 
 // Returns the weight of everything aboard, when these pallets are the truck's cargo.
@@ -40,10 +44,21 @@ pub spec fn has_no_marked_pair(request: Request, first: [Pallet], second: [Palle
   }
 }
 
+// Says that none of these pallets is incompatible with the truck's own load.
+pub spec fn suits_own_load(request: Request, truck: Truck, pallets: [Pallet]) -> Bool {
+  every pallet in pallets {
+    every item in own_load_of(truck) {
+      not request.incompatible.has((item.goods, pallet.goods))
+        and not request.incompatible.has((pallet.goods, item.goods))
+    }
+  }
+}
+
 pub spec fn can_carry(request: Request, truck: Truck, pallets: [Pallet]) -> Bool {
   is_within_limits(truck, pallets)
     and reaches_all(request, truck, pallets)
     and has_no_marked_pair(request, pallets, pallets)
+    and suits_own_load(request, truck, pallets)
     and can_run(request, truck, places_of(request.towns, pallets))
 }
 

@@ -1,6 +1,8 @@
 import ./planner
 import ./request { Pallet, Request, Truck }
-import ./samples { ids, in_set, limited, pallet, request_for, town, truck, water, with_roads }
+import ./samples {
+  carrying, ids, in_set, limited, pallet, request_for, town, truck, water, with_roads,
+}
 
 // Returns each truck's ids. The pallets are made to add no days, so that they're chosen in order.
 fn stowed(trucks: [Truck], pallets: [Pallet], roads: Str? = none) -> List<Text> {
@@ -87,4 +89,10 @@ test "two short stops are given up for one long one" {
   pallets = [water("A"), water("B", "Brill"), water("C", "Corve")]
   roads = "Base Arden 10, Base Brill 10, Base Corve 50, Base Dunn 10"
   expect stowed(trucks, pallets, roads) == ["C", "B", "A"]
+}
+
+test "cargo moves to a truck with spare fuel to free the other for water, and never the reverse" {
+  trucks = [truck("T1", 900, 1), carrying(truck("T2", 900, 1), "fuel 100 0")]
+  expect stowed(trucks, [pallet("X", "tents"), water("A")]) == ["A", "X"]
+  expect stowed(trucks, [water("A"), water("B")]) == ["A", ""]
 }

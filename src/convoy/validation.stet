@@ -25,6 +25,7 @@ pub type Problem =
   | repeated_road(Road)
   | own_load_too_heavy(truck: Text, kg: Int)
   | own_load_too_bulky(truck: Text, spaces: Int)
+  | incompatible_own_load(truck: Text, first: Text, second: Text)
 
 pub Problem is Shown {
   fn text(self) -> Text {
@@ -50,6 +51,8 @@ pub Problem is Shown {
       :own_load_too_heavy(truck, kg) =>
         "the own load of truck '{truck}' weighs {kg} kg, which is over its max_kg"
       :own_load_too_bulky(truck, spaces) => "the own load of truck '{truck}' takes {spaces.with_noun("space", "spaces")}, which is over its max_pallets"
+      :incompatible_own_load(truck, first, second) =>
+        "the own load of truck '{truck}' has '{first}' and '{second}', which can't share a truck"
     }
   }
 }
@@ -108,7 +111,8 @@ spec fn has_proper_sets(pallets: [Pallet]) -> Bool {
 }
 
 spec fn has_proper_own_load(request: Request, truck: Truck) -> Bool {
-  can_carry_own_load(truck) and every item in own_load_of(truck) { request.goods.has(item.goods) }
+  can_carry_own_load(request, truck)
+    and every item in own_load_of(truck) { request.goods.has(item.goods) }
 }
 
 spec fn has_small_figures(town: Town, name: Text, essential: Essential, pallets: [Pallet]) -> Bool {
@@ -311,4 +315,9 @@ fn validate_own_load(request: Request, truck: Truck) fails Problem {
   if kg > truck.max_kg { fail :own_load_too_heavy(truck.name, kg) }
   spaces = truck.own_spaces()
   if spaces > truck.max_pallets { fail :own_load_too_bulky(truck.name, spaces) }
+  for (first, second) in request.incompatible {
+    if truck.has_own_goods(first) and truck.has_own_goods(second) {
+      fail :incompatible_own_load(truck.name, first, second)
+    }
+  }
 }

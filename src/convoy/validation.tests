@@ -153,10 +153,11 @@ fn refusal_of_own_load(written: Str) -> Text {
 }
 
 test refusal_of_own_load {
-  "fuel 400 2, fuel 500 0"      => "accepted"
-  "fuel 400 2, fuel 501 0"      => "the own load of truck 'Lorry' weighs 901 kg, which is over its max_kg"
-  "fuel 400 2, pump 500 1"      => "the own load of truck 'Lorry' takes 3 spaces, which is over its max_pallets"
-  "fuel 1 0, Pump 1 0"          => "the own load of truck 'Lorry' names the goods 'Pump', which aren't listed"
-  "fuel 4294967295 0, fuel 1 0" => "the own load of truck 'Lorry' weighs 4294967296 kg, which is over its max_kg"
-  "fuel 1 4294967295, fuel 1 1" => "the own load of truck 'Lorry' takes 4,294,967,296 spaces, which is over its max_pallets"
+  "fuel 400 2, fuel 500 0"        => "accepted"
+  "fuel 400 2, fuel 501 0"        => "the own load of truck 'Lorry' weighs 901 kg, which is over its max_kg"
+  "fuel 400 2, pump 500 1"        => "the own load of truck 'Lorry' takes 3 spaces, which is over its max_pallets"
+  "water 1 0, pump 1 0, fuel 1 0" => "the own load of truck 'Lorry' has 'fuel' and 'water', which can't share a truck"
+  "fuel 1 0, Pump 1 0"            => "the own load of truck 'Lorry' names the goods 'Pump', which aren't listed"
+  "fuel 4294967295 0, fuel 1 0"   => "the own load of truck 'Lorry' weighs 4294967296 kg, which is over its max_kg"
+  "fuel 1 4294967295, fuel 1 1"   => "the own load of truck 'Lorry' takes 4,294,967,296 spaces, which is over its max_pallets"
 }
