@@ -80,6 +80,62 @@ test "a mistake in a road or a truck's limits is named" with scenarios {
   })
 }
 
+test "the report counts a truck's own load, and lists it below the title" with scenarios {
+  expect_output("- --explain", case_file("own_weight.json"), case_file("own_weight.out"))
+}
+
+test "an own load may take some of a truck's spaces, or all, or be empty" with scenarios {
+  expect_output("-", case_file("own_spaces.json"), case_file("own_spaces.out"))
+}
+
+test "an own load is never unloaded, and supplies no town" with scenarios {
+  expect_output(
+    "- --explain",
+    case_file("own_load_on_roads.json"),
+    case_file("own_load_on_roads.out"),
+  )
+}
+
+test "the average weight for a pallet space leaves out own loads" with scenarios {
+  expect_output(
+    "- --explain",
+    case_file("own_load_average.json"),
+    case_file("own_load_average.out"),
+  )
+}
+
+test "the JSON shows an own load last, and counts its weight" with scenarios {
+  expect_output("- --json", case_file("own_load_json.json"), case_file("own_load_json.out"))
+}
+
+test "the JSON shows an own load that's empty, but not one that wasn't given" with scenarios {
+  with_tool(() => {
+    expect run_command("- --json", input: case_file("own_spaces.json")).stdout
+      .contains(`"own_load": []`)
+    expect not run_command("flood.json --json").stdout.contains("own_load")
+  })
+}
+
+test "goods that an own load names twice are listed twice" with scenarios {
+  with_tool(() => {
+    twice = case_file("own_weight.json").replace(`"goods": "spare wheel"`, `"goods": "diesel"`)
+    expect run_command("-", input: twice).stdout.lines()[1]
+      == "  Own load: diesel 90 kg, diesel 400 kg"
+  })
+}
+
+test "a mistake in an own load is refused by its truck" with scenarios {
+  with_tool(() => {
+    request = case_file("own_weight.json")
+    expect run_command("-", input: request.replace(`"kg": 400`, `"kg": 1911`))
+      == refusal("the own load of truck 'Lorry' weighs 2001 kg, which is over its max_kg")
+    expect run_command("-", input: request.replace(`"spaces": 1`, `"spaces": 6`))
+      == refusal("the own load of truck 'Lorry' takes 6 spaces, which is over its max_pallets")
+    expect run_command("-", input: request.replace(`"goods": "diesel"`, `"goods": "deisel"`))
+      == refusal("the own load of truck 'Lorry' names the goods 'deisel', which aren't listed")
+  })
+}
+
 test "the JSON is the library's plan" with scenarios {
   with_tool(() => {
     printed = run_command("flood.json --json").stdout
@@ -125,7 +181,10 @@ test "the report explains incompatible cargo, and cargo that adds no days" with 
 
 test "a name can't send control characters to the terminal" with scenarios {
   with_tool(() => {
-    hostile = each(flood, valley).replace("Lorry", `Lo\u001brry`).replace("Arden", `Ar\u001bden`)
+    hostile = each(flood, valley, case_file("own_weight.json"))
+      .replace("Lorry", `Lo\u001brry`)
+      .replace("Arden", `Ar\u001bden`)
+      .replace("diesel", `die\u001bsel`)
     result = run_command("- --explain", input: hostile)
     expect result.exit_code == 0 and not result.stdout.bytes.has(27)
   })
@@ -151,7 +210,7 @@ test "a missing file or a wrong command line exits with 2" with scenarios {
 }
 
 test "a damaged request is refused or planned, and never panics" (position: u16, new_byte: u8) {
-  var damaged = copy each(flood, valley).bytes
+  var damaged = copy each(flood, valley, case_file("own_weight.json")).bytes
   damaged[Int(position) % damaged.size] = new_byte
   request = Request.from_json(damaged) catch e {
     expect not describe(e, damaged).is_empty()

@@ -21,11 +21,17 @@ fn manifest_section(manifest: Manifest) -> Text {
   truck = manifest.truck
   section(
     "Truck {truck.name}: {manifest.kg} of {truck.max_kg} kg, "
-      + "{manifest.pallets.size} of {truck.max_pallets} pallets",
+      + "{manifest.pallets.size + truck.own_spaces()} of {truck.max_pallets} pallets",
     ["Pallet", "Town", "Goods", "Set", "Aid group", "Kg"],
     [:left, :left, :left, :left, :left, :right],
     in_listed_order(manifest).map(pallet_row),
+    note: own_load_line(truck),
   )
+}
+
+fn own_load_line(truck: Truck) -> Text? {
+  items = truck.own_items().map(item => "{item.goods} {item.kg} kg")
+  if items.is_empty() { none } else { "Own load: {items.join(", ")}" }
 }
 
 // With a run, that's the order for loading: what comes off last goes on first.
@@ -128,9 +134,16 @@ fn turn_section(turns: [Turn]) -> Text {
   section("Order of choice", ["Turn", "Pallets", "Town", "Why"], [:right], rows)
 }
 
-// Returns a title with an indented table below it, or just the title if there are no rows.
-fn section(title: Str, take header: List<Text>, alignments: [Align], rows: [List<Text>]) -> Text {
+// Returns a title, with any note and then a table indented below it. No rows means no table.
+fn section(
+  title: Str,
+  take header: List<Text>,
+  alignments: [Align],
+  rows: [List<Text>],
+  note: Text? = none,
+) -> Text {
   var written = "{printf.replace_control_chars(title)}\n"
+  if note is some(line) { written.add("  {printf.replace_control_chars(line)}\n") }
   if rows.is_empty() { return written }
   var table_rows: List<List<Text>> = [header]
   table_rows.extend(rows)
