@@ -82,6 +82,16 @@ def with_roads(request, seed, stops=(2, 6), minutes=(300, 720)):
     return {**request, "depot": "Base", "roads": roads}
 
 
+def with_own_loads(request, seed):
+    """Gives most trucks some of their crew's water and spare hoses, and half of those spare fuel too."""
+    rng = random.Random(seed)
+    for truck in request["trucks"]:
+        if rng.random() < 0.8:
+            goods = rng.choices(["water", "hoses"], k=rng.randrange(3)) + ["fuel"] * rng.randrange(2)
+            truck["own_load"] = [{"goods": name, "kg": rng.randint(1, 900), "spaces": rng.randrange(3)} for name in goods]
+    return request
+
+
 def with_roomy_trucks(request):
     """Leaves stops and time as the main limits, which is when the most searches for room fail."""
     for truck in request["trucks"]:
@@ -193,8 +203,20 @@ def convoy_of(request):
     return [Truck(truck, request) for truck in request["trucks"]]
 
 
+def aboard_with(truck, load):
+    return truck.get("own_load", []) + load
+
+
+def kg_left(truck, load):
+    return truck["max_kg"] - sum(item["kg"] for item in aboard_with(truck, load))
+
+
+def spaces_left(truck, load):
+    return truck["max_pallets"] - sum(item.get("spaces", 1) for item in aboard_with(truck, load))
+
+
 def has_room(truck, load):
-    return sum(pallet["kg"] for pallet in load) <= truck["max_kg"] and len(load) <= truck["max_pallets"]
+    return kg_left(truck, load) >= 0 and spaces_left(truck, load) >= 0
 
 
 def is_compatible(load):
@@ -203,7 +225,8 @@ def is_compatible(load):
 
 
 def can_carry(truck, load):
-    return has_room(truck, load) and is_compatible(load) and truck.can_serve(pallet["town"] for pallet in load)
+    towns = (pallet["town"] for pallet in load)
+    return has_room(truck, load) and is_compatible(aboard_with(truck, load)) and truck.can_serve(towns)
 
 
 def reason_for(unit, trucks, loads):
@@ -214,9 +237,9 @@ def reason_for(unit, trucks, loads):
         return "incompatible_set"
     if not any(has_room(truck, unit) for truck, _ in reaching):
         return "too_big"
-    if not any(can_carry(truck, unit) for truck, _ in reaching):
+    if not any(has_room(truck, unit) and truck.can_serve([unit[0]["town"]]) for truck, _ in reaching):
         return "too_far"
-    if any(has_room(truck, load + unit) and is_compatible(load + unit) for truck, load in reaching):
+    if any(has_room(truck, load + unit) and is_compatible(aboard_with(truck, load + unit)) for truck, load in reaching):
         return "run_full"
     return "incompatible_load" if any(has_room(truck, load + unit) for truck, load in reaching) else "no_room"
 
@@ -224,7 +247,7 @@ def reason_for(unit, trucks, loads):
 def model_turns(request, is_loaded):
     """Ranks the waiting pallets and sets as NOTES.md does, and at each turn takes the first that `is_loaded`."""
     trucks = request["trucks"]
-    kg_per_space = sum(truck["max_kg"] for truck in trucks) // sum(truck["max_pallets"] for truck in trucks)
+    kg_per_space = sum(kg_left(truck, []) for truck in trucks) // sum(spaces_left(truck, []) for truck in trucks)
     days_left, daily_use, tie_break, group_kg, units = {}, {}, {}, Counter(), {}
     for town in request["towns"]:
         for name, essential in town["essentials"].items():
@@ -294,6 +317,7 @@ def check(request, plan):
     trucks = convoy_of(request)
     for truck, load, manifest in zip(trucks, loads, plan["manifests"]):
         assert can_carry(truck, load), truck
+        assert manifest["kg"] == sum(item["kg"] for item in aboard_with(truck, load)), truck
         assert manifest.get("run") == truck.run_with(load), truck
         assert all(member in load for pallet in load for member in with_its_set(pallet)), truck
         assert not any(can_carry(truck, load + with_its_set(pallet)) for pallet in deferred), truck
@@ -369,10 +393,16 @@ def check_seed_with_roads(seed):
     return reasons
 
 
+def check_seed_with_own_loads(seed):
+    checked_plan(with_own_loads(make_request(seed), seed))
+    checked_plan(with_own_loads(with_roads(make_request(seed, pallet_count=600), seed, minutes=(150, 500)), seed))
+
+
 if __name__ == "__main__":
     with ProcessPoolExecutor(4) as pool:
         assert len(set().union(*pool.map(check_seed, range(4)))) == 5, "some reason was never given"
         assert {"too_far", "run_full"} <= set().union(*pool.map(check_seed_with_roads, range(4)))
+        list(pool.map(check_seed_with_own_loads, range(4)))
 
     request = make_request(3)
     printed = run(request, "--json")
