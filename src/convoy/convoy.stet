@@ -42,6 +42,10 @@ pub type Shortage = outcome.Shortage
 pub fn plan(wanted: Request) -> Plan fails Problem {
   claim succeeds == validation.is_valid(wanted)
   claim if succeeds { result.has_safe_trucks(wanted) }
+  claim if succeeds {
+    every manifest in result.manifests { manifest.passes_checkpoint(wanted) }
+  }
+
   claim if succeeds { result.has_true_runs(wanted) }
   claim if succeeds { result.keeps_sets_whole(wanted) }
   claim if succeeds { result.lists_each_pallet_once(wanted) }

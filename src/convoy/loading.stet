@@ -7,8 +7,8 @@ import ./consignment { Consignment }
 import ./driving { can_run, place_of, places_of, run_shortens }
 import ./request { Name, Pallet, Request, Town, Truck }
 import ./rules {
-  can_carry, can_carry_own_load, has_no_marked_pair, has_whole_sets, is_among, own_kg_of,
-  own_spaces_of, reaches_all, suits_own_load, supplied, times_listed, with_its_set,
+  can_carry, can_carry_own_load, has_no_marked_pair, has_whole_sets, is_among, is_within_limits,
+  own_kg_of, own_spaces_of, reaches_all, suits_own_load, supplied, times_listed, with_its_set,
 }
 import ./runs { Driver, stops_for }
 import ./ways { place_named }
@@ -281,12 +281,19 @@ pub fn Loading.spare_pallets(self, truck: Size) -> Int {
 }
 
 pub fn Loading.has_room(self, item: Size, truck: Size) -> Bool {
+  claim result == is_within_limits(
+    @request.trucks[truck],
+    load_of(@cargo, truck) + @cargo[item].consignment.pallets,
+  )
+
   added = @cargo[item].consignment
   added.kg <= @spare_kg(truck) and added.pallets.size <= @spare_pallets(truck)
 }
 
 // Says whether the truck would have room if it had no other cargo.
 pub fn Loading.is_big_enough(self, item: Size, truck: Size) -> Bool {
+  claim result == is_within_limits(@request.trucks[truck], @cargo[item].consignment.pallets)
+
   added = @cargo[item].consignment
   limits = @request.trucks[truck]
   added.kg <= limits.kg_for_cargo() and added.pallets.size <= limits.spaces_for_cargo()

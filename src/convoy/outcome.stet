@@ -2,7 +2,7 @@
 import json { Json }
 import ./needs { Days, is_days_of }
 import ./reasons { Reason }
-import ./request { Amount, Pallet, Request, Town, Truck }
+import ./request { Amount, Name, OwnItem, Pallet, Request, Town, Truck }
 import ./rules {
   can_carry, essentials_of, has_whole_sets, is_among, kg_aboard, supplied, times_listed,
   with_its_set,
@@ -44,6 +44,21 @@ pub spec fn Plan.has_safe_trucks(self, request: Request) -> Bool {
       and manifest.kg == kg_aboard(manifest.truck, manifest.pallets)
       and can_carry(request, manifest.truck, manifest.pallets)
   }
+}
+
+// Says that a checkpoint that weighs, counts and looks through all that's in a truck's load bed
+// finds the manifest's weight, nothing over a limit, and no incompatible goods.
+pub spec fn Manifest.passes_checkpoint(self, request: Request) -> Bool {
+  own: [OwnItem] = @truck.own_load else []
+  @kg == own.sum(item => item.kg) + @pallets.sum(pallet => pallet.kg)
+    and @kg <= @truck.max_kg
+    and own.sum(item => item.spaces) + @pallets.size <= @truck.max_pallets
+    and every pair in request.incompatible { not (@has_aboard(pair.0) and @has_aboard(pair.1)) }
+}
+
+spec fn Manifest.has_aboard(self, goods: Name) -> Bool {
+  (any pallet in @pallets { pallet.goods == goods })
+    or (@truck.own_load is some(own) and any item in own { item.goods == goods })
 }
 
 // Says that with roads each manifest has the right run for its pallets, which strands no cargo or

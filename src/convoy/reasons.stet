@@ -81,7 +81,9 @@ pub fn reason_for(loading: Loading, item: Size) -> Reason {
   }
 
   prove every at, truck in loading.request.trucks {
-    loading.has_room(item, at) == is_within_limits(truck, loading.loads()[at] + pallets)
+    if loading.has_room(item, at) returns has_room {
+      has_room == is_within_limits(truck, loading.loads()[at] + pallets)
+    }
   }
 
   if reaching.is_empty() { return :unreachable }
@@ -94,6 +96,29 @@ pub fn reason_for(loading: Loading, item: Size) -> Reason {
   if not big_enough.any(truck => loading.has_time_alone(item, truck)) { return :too_far }
 
   with_room = reaching.filter(truck => loading.has_room(item, truck))
+  prove every at, truck in loading.request.trucks {
+    with_room.has(at)
+      == (reaches_all(loading.request, truck, pallets)
+        and is_within_limits(truck, loading.loads()[at] + pallets))
+  }
+
   if with_room.any(truck => not loading.clashes_with_load(item, truck)) { return :run_full }
+  prove every at, truck in loading.request.trucks {
+    together = loading.loads()[at] + pallets
+    if with_room.has(at) {
+      not (has_no_marked_pair(loading.request, together, together)
+        and suits_own_load(loading.request, truck, together))
+    }
+  }
+
+  prove if not with_room.is_empty() {
+    with_room[0] < loading.holds.size
+      and with_room.has(with_room[0])
+      and is_within_limits(
+        loading.request.trucks[with_room[0]],
+        loading.loads()[with_room[0]] + pallets,
+      )
+  }
+
   if with_room.is_empty() { :no_room } else { :incompatible_load }
 }
