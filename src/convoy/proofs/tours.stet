@@ -82,12 +82,6 @@ proof fn first_stop_decides(driver: Driver, tour: Tour, from: Size, towns: [Size
     driver.begins_truly(tour, from, towns)
   require every first in towns { driver.takes_at_least(tour.minutes, from, first, towns) }
   claim driver.takes(tour.minutes, from, towns)
-
-  prove every stops: Int, minutes: Int {
-    if stops >= towns.size and minutes >= tour.minutes {
-      can_tour(driver.ways.links, driver.minutes_per_stop, from, towns, stops, minutes)
-    }
-  }
 }
 
 proof fn one_fewer(towns: [Size], town: Size) {
@@ -162,9 +156,6 @@ proof fn right_run_strands_nothing(run: Run, request: Request, truck: Truck, pal
     per_stop,
     request.towns,
   )
-  prove every stop in run.stops {
-    any pallet in pallets { pallet.town == stop.town }
-  }
 
   prove every pallet in pallets {
     every stop in run.stops {
