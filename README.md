@@ -23,10 +23,31 @@ A request is JSON, like [examples/flood.json](examples/flood.json):
 | `goods` | The name of each kind of goods |
 | `incompatible` | Pairs of goods that can't share a truck. Optional |
 | `towns` | `name`, `population`, and `essentials`, each with a `stock` and a `daily_use_per_person` |
-| `trucks` | `name`, `max_kg`, `max_pallets`, and the towns that it `reaches` |
+| `trucks` | `name`, `max_kg`, `max_pallets`, and the towns that it `reaches`. Optionally its `own_load` |
 | `pallets` | `id`, `town`, `aid_group`, `goods` and `kg`. Optionally `supplies`, the amount that it adds to each essential, and `set`, a name that dependent pallets share |
 
 Weights are whole kilograms. Count each essential in any one unit, with up to six decimal places.
+
+### A truck's own load
+
+With or without roads, a truck may list what it carries for itself. Each item's `goods` is one of the listed goods,
+`kg` is at least 1, and `spaces` is how many pallet spaces it takes, which may be 0. Both are whole and fit in 32 bits.
+
+```json
+{"name": "Lorry", "max_kg": 2000, "max_pallets": 5, "reaches": ["Arden", "Brill"],
+ "own_load": [{"goods": "spare wheel", "kg": 90, "spaces": 0}, {"goods": "diesel", "kg": 400, "spaces": 1}]}
+```
+
+Enter the truck's full limits, and cargo gets what the own load leaves of them. An own load is never unloaded, and
+supplies no town. **`incompatible` applies to it too,** so the truck takes no cargo that's incompatible with it. An own
+load is refused if it's over a limit by itself, or has goods that are incompatible with each other.
+
+The report counts it in the truck's title, and lists it:
+
+    Truck Lorry: 2000 of 2000 kg, 4 of 5 pallets
+      Own load: spare wheel 90 kg, diesel 400 kg
+
+With `--json`, the truck shows its `own_load`, and the manifest's `kg` includes it. In the library, it's a list of `OwnItem`.
 
 ### With roads
 
@@ -90,7 +111,9 @@ fn main() {
 The claims are on `plan` in [src/convoy/convoy.stet](src/convoy/convoy.stet).
 
 **Proved of every plan that the library returns:**
-- No truck is over its weight or pallet limit, carries incompatible goods, or has cargo for a town that it can't reach.
+- With its own load counted, no truck is over its weight or pallet limit, or carries incompatible goods. None has
+  cargo for a town that it can't reach.
+- A manifest's weight is that of its pallets and its truck's own load.
 - With roads, each manifest has a run that keeps within its truck's stops and minutes. Its times are those of the
   quickest ways through the depot and the truck's own towns, and no other order of its stops is home sooner.
   It stops once at each town that it has cargo for, and nowhere else, and unloads just that town's pallets there.
@@ -103,7 +126,7 @@ The claims are on `plan` in [src/convoy/convoy.stet](src/convoy/convoy.stet).
 - The manifests have just what the turns chose.
 - No deferred pallet or set could be added to a truck as it's loaded, and its reason is the first that's true of it.
 - Each essential of each town has one line, in order, whose days follow from the town's stock and the
-  manifests, rounded down to a hundredth.
+  manifests' pallets, rounded down to a hundredth.
 
 With roads, a truck reaches a town only if it has a way there, and could take cargo just if some order of its
 stops would then keep within its limits.
@@ -121,7 +144,9 @@ pallet of 0 kg, a negative amount or a figure that doesn't fit in 32 bits is cau
 **Only tested:**
 - Ties, which cargo a need gets, the aid groups' turns, and that the search finds room. Small convoys, with
   pallets from 1 to 975 kg, are compared with a slow model that tries every arrangement. Eight-truck plans
-  are compared with a separate ranking in test/full_size.py. Both are done with roads too.
+  are compared with a separate ranking in test/full_size.py. Both are done with roads and own loads too.
+- That the convoy's average weight for a pallet space leaves out own loads, and that an own load that clashes with
+  nothing gives the same plan as lowering the limits by hand.
 - Which order a run takes when several are home equally soon. It's compared with both of those models.
 - Which truck cargo goes on, and that the same request gets the same plan.
 - That planning ends without a panic, even with the largest figures.
