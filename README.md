@@ -119,22 +119,23 @@ The claims are on `plan` in [src/convoy/convoy.stet](src/convoy/convoy.stet).
   It stops once at each town that it has cargo for, and nowhere else, and unloads just that town's pallets there.
 - A set is whole on one truck, or stays behind whole.
 - Every requested pallet is listed exactly once, just as it was entered, on a manifest or as deferred. No other is listed.
-- Fewest days go first. At each turn, with the earlier turns' cargo where the manifests have it, no truck could
-  have taken cargo for an essential with fewer days left, or for any essential if the turn's cargo adds no days.
-  So no such cargo could ride in place of that turn's. The days follow from the request and the earlier turns,
-  and the turn shows them truly.
-- The manifests have just what the turns chose.
+- Cargo is chosen in turns, one pallet or set at a time, and the manifests have just what the turns chose. Each turn
+  shows the true days left, counting what the earlier turns bring.
+- Fewest days go first, and cargo that adds no days goes last. More urgent cargo is passed over only if no truck
+  could take it beside the cargo of the earlier turns, on the trucks that the manifests show.
 - No deferred pallet or set could be added to a truck as it's loaded, and its reason is the first that's true of it.
 - Each essential of each town has one line, in order, whose days follow from the town's stock and the
   manifests' pallets, rounded down to a hundredth.
 
-With roads, a truck reaches a town only if it has a way there, and could take cargo just if some order of its
-stops would then keep within its limits.
+With roads, a truck reaches a town only if it has a way there. It can take cargo only if some order of its
+stops then keeps within its limits.
 
 It's also proved that `plan` refuses a request only if it has one of the mistakes in NOTES.md, and never plans one that has.
+Refusing an unknown field is part of reading JSON, which is only tested.
 
 **Where the proofs stop:**
-- They don't say that the search for room finds any, so another arrangement might have had room for more.
+- They judge the trucks as they're loaded. Moving cargo between trucks might have made room for a pallet that's
+  deferred as `no_room`, `run_full` or `incompatible_load`, even one that's more urgent than cargo that goes.
 - They start at a `Request` and end at a `Plan`, and say nothing of a call that panics or never ends.
 
 **Checked at run time:** each load that the search for room proposes is tested against the trucks' rules
@@ -153,7 +154,9 @@ pallet of 0 kg, a negative amount or a figure that doesn't fit in 32 bits is cau
 - Which mistake a refusal names, reading and writing JSON, and the report.
 
 **Not promised:** the best packing. When cargo doesn't fit, a bounded search rearranges the trucks to make
-room. It can miss an arrangement on a convoy of any size, and the room may then go to a better-supplied town.
+room. It can miss an arrangement on a convoy of any size, even three tightly filled trucks and eight pallets. The room
+may then go to a better-supplied town, or to cargo that adds no days, and the plan doesn't warn of it. REVIEWS.md has an example.
+
 These are its misses on random requests. A miss is a request in which any cargo was passed over that could have gone.
 
 | Roads | Request | Judged by | Misses |
