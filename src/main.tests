@@ -53,6 +53,18 @@ test "cargo changes trucks to free a stop" with scenarios {
   expect_output("- --explain", case_file("freed_stop.json"), case_file("freed_stop.out"))
 }
 
+test "tents don't go in place of water that fits in just one way" with scenarios {
+  expect_output(
+    "- --explain",
+    case_file("tight_three_trucks.json"),
+    case_file("tight_three_trucks.out"),
+  )
+}
+
+test "twelve pallets that just fill four trucks all go" with scenarios {
+  expect_output("-", case_file("tight_four_trucks.json"), case_file("tight_four_trucks.out"))
+}
+
 test "the JSON has each truck's limits and its run, even an idle one's" with scenarios {
   expect_output("- --json", case_file("idle_truck.json"), case_file("idle_truck.out"))
 }
