@@ -492,3 +492,61 @@ test "own loads that clash with nothing give the plan that lowering the limits d
 
   expect convoy.plan(request) == by_hand
 }
+
+// Deals twelve pallets to the trucks, and then cuts each truck's limits down to little more than
+// its share needs. So they all fit, but often in just one way. Each adds days, and what's requested
+// besides them adds none.
+fn tight_request(seed: Int, truck_count: Int, has_roads: Bool) -> Request {
+  var rng = random.new(seed), shares = List.filled(truck_count, List<Pallet>())
+  town_names = all_town_names[..1 + rng.below(3)]
+  var request = Request {
+    ..samples.request_for([], []),
+    towns: town_names.map(name => samples.town(name, Amount(100 * rng.below(3)))),
+  }
+
+  if has_roads {
+    roads = town_names.map(name => "Base {name} {10 + rng.below(30)}")
+    request = samples.with_roads(request, roads.join(", "))
+  }
+
+  for at, edit share in shares {
+    kg = Kilograms(u32(380 + 10 * rng.below(20)))
+    for number in 0..12 / truck_count {
+      share.push(samples.water("W{at}.{number}", town_names[rng.below(town_names.size)], kg))
+    }
+
+    if share[0].town == share[1].town and rng.chance(0.3) {
+      for edit pallet in share[..2] { pallet.set = "S{at}" }
+    }
+
+    request.trucks.push(truck_just_for(share, "T{at}", request, edit rng))
+    request.pallets.extend(share)
+  }
+
+  for number in 0..rng.below(4) {
+    request.pallets.push(samples.pallet("X{number}", "tents", 20))
+  }
+
+  rng.shuffle(edit request.pallets)
+  request
+}
+
+fn truck_just_for(share: [Pallet], name: Str, request: Request, edit rng: random.Rng) -> Truck {
+  (own_kg, own_spaces) = (1 + rng.below(90), rng.below(2))
+  truck = Truck {
+    name,
+    max_kg: u32(own_kg + share.sum(pallet => Int(pallet.kg)) + 10 * rng.below(3)),
+    max_pallets: u32(own_spaces + share.size + rng.below(4)),
+    reaches: request.towns.map(town => town.name),
+    own_load: [OwnItem { goods: "pump", kg: u32(own_kg), spaces: u32(own_spaces) }],
+  }
+
+  run = model_run(request, samples.limited(truck, 3, 0, 10), share) else return truck
+  samples.limited(truck, u32(run.stops.size + rng.below(2)), u32(run.minutes + rng.below(60)), 10)
+}
+
+test "up to four trucks miss no room for twelve pallets, however tight it is" (seed: Int) {
+  request = tight_request(seed, each(2..=4), has_roads: each(false, true))
+  plan = convoy.plan(request)
+  expect plan.deferred.filter(left => left.pallet.goods == "water").is_empty()
+}
