@@ -18,8 +18,10 @@
 8. No truck is sent on more stops or minutes than it's allowed, or through a town that it can't reach.
 9. A run's times are true, and it unloads every pallet aboard once, at its own town.
 10. A manifest's weight is that of everything aboard.
+11. With up to four trucks, cargo goes if any arrangement takes it beside the earlier turns' cargo, so long as
+    together they come to twelve pallets or fewer. More may be requested.
 
-Rules 1 to 7 hold with roads too. There a truck could take cargo only if its run allows it.
+Rules 1 to 7 and 11 hold with roads too. There a truck could take cargo only if its run allows it.
 
 ## Other rules
 - A set is never spread over several trucks. One that no single truck can carry, or whose own goods are
@@ -27,7 +29,8 @@ Rules 1 to 7 hold with roads too. There a truck could take cargo only if its run
 - Daily use is for a person, and is multiplied by the population.
 - Aid groups have no quota. Where need doesn't decide, the group with the least weight aboard goes next.
 - The packing needn't be the best. Cargo changes trucks to free weight, space, stops and time, but the search for
-  such moves may miss on a large convoy.
+  such moves may miss with five trucks or more, or past the twelfth pallet. Every listed truck counts toward the
+  four, and every pallet of a set toward the twelve. An own load doesn't.
 - All essentials count alike: one day of water left is as urgent as one day of food. Days are compared exactly.
 - Of two equally short towns, the one with more people goes first, and then the town or essential listed first.
 - A need gets the pallet or set that adds the most for the room it takes. Its room is its weight, or the

@@ -154,8 +154,10 @@ pallet of 0 kg, a negative amount or a figure that doesn't fit in 32 bits is cau
 - Which mistake a refusal names, reading and writing JSON, and the report.
 
 **Not promised:** the best packing. When cargo doesn't fit, a bounded search rearranges the trucks to make
-room. It can miss an arrangement on a convoy of any size, even three tightly filled trucks and eight pallets. The room
-may then go to a better-supplied town, or to cargo that adds no days, and the plan doesn't warn of it. REVIEWS.md has an example.
+room. **With up to four trucks, it misses nothing for the first twelve pallets:** a pallet or set goes if any arrangement
+takes it beside the earlier turns' cargo, so long as together they come to twelve pallets or fewer. More may be
+requested. With a fifth truck or a thirteenth pallet it can miss. The room may then go to a better-supplied town, or to
+cargo that adds no days, and the plan doesn't warn of it.
 
 These are its misses on random requests. A miss is a request in which any cargo was passed over that could have gone.
 

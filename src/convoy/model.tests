@@ -411,8 +411,7 @@ test "order and repeats in a truck's towns or the incompatible pairs change noth
   expect plan == convoy.plan(request)
 }
 
-// The search isn't promised to find every arrangement, so this has fixed seeds. They show that it
-// misses none in ordinary small cases.
+// The slow model takes very long on some requests, so this has fixed seeds.
 test "small convoys leave nothing behind that any arrangement had room for" {
   set_time_limit(120s)
   scale = each(alike, mixed)

@@ -5,15 +5,22 @@
 // vehicle routing. A consignment that fits nowhere pushes others off a truck, and those then look
 // for room in turn. Light cargo is pushed off first, and cargo gets harder to push off each time
 // that it's stuck. To free a stop or time, all of a town's cargo is pushed off. It can miss an
-// arrangement, most of all a very tight one.
+// arrangement, most of all a very tight one. So with few trucks and pallets, every arrangement is
+// tried too.
 import random { Rng }
+import ./exhaustive
 import ./loading { Loading }
+import ./request { Truck }
 import ./schedule { Schedule }
 import ./ways { place_named }
 
 // How many times cargo may be placed before a search gives up. More steps find more arrangements,
 // but they're all spent on most consignments that end up deferred.
 const max_steps = 5000
+
+// With up to this many trucks and pallets, no arrangement is missed.
+const few_trucks = 4
+const few_pallets = 12
 
 // One consignment. `carriers` are the trucks that could take it with no other cargo.
 type Piece { kg: Int, pallet_count: Int, kind: Size, town: Size, carriers: List<Size> }
@@ -99,6 +106,57 @@ pub fn Repacker.arrange_with(edit self, loading: Loading, item: Size) -> List<Li
 
   if @is_hopeless(bays, @pieces[item]) { return none }
 
+  in_play = bays.flat_map(bay => bay.aboard) + [item]
+  town = @pieces[item].town
+  steps = @steps_for(town, loading)
+  is_small =
+    bays.size <= few_trucks and in_play.sum(other => @pieces[other].pallet_count) <= few_pallets
+  arrangement = if not is_small {
+    @search_for_room(bays, item, steps)
+  } else if @try_every_arrangement(in_play, loading.request.trucks) is some(from_scratch) {
+    // The search's is better if it finds one, since it leaves most cargo where it was stowed.
+    @search_for_room(bays, item, steps) else from_scratch
+  } else {
+    none
+  }
+
+  if arrangement is none { @failures_by_town.increment(town) }
+  arrangement
+}
+
+fn Repacker.try_every_arrangement(edit self, items: [Size], trucks: [Truck]) -> List<List<Size>>? {
+  claim if result is some(arrangement) {
+    every item: Size {
+      (any load in arrangement { load.has(item) }) == items.has(item)
+    }
+  }
+
+  exhaustive.arrange(items, trucks.size, (at, load) => @can_carry(at, trucks[at], load))
+}
+
+fn Repacker.can_carry(edit self, at: Size, truck: Truck, load: [Size]) -> Bool {
+  pieces = @pieces
+  if load.sum(item => pieces[item].kg) > truck.kg_for_cargo()
+      or load.sum(item => pieces[item].pallet_count) > truck.spaces_for_cargo()
+      or load.any(item => not pieces[item].carriers.has(at))
+      or load.any(a => load.any(b => @clashes[pieces[a].kind][pieces[b].kind])) {
+    return false
+  }
+
+  edit schedule = @schedules[at] else return true
+  var towns = load.map(item => pieces[item].town).sorted()
+  towns.dedup()
+  schedule.can_serve(towns)
+}
+
+fn Repacker.search_for_room(edit self, bays: [Bay], item: Size, steps: Int) -> List<List<Size>>? {
+  claim if result is some(arrangement) {
+    every other: Size {
+      (any items in arrangement { items.has(other) })
+        == (other == item or any bay in bays { bay.aboard.has(other) })
+    }
+  }
+
   // Every piece gains grip at the same rate. If each gained its own weight, a very light one would
   // always be the cheapest to push off, and two heavy ones would never trade trucks.
   in_play = bays.flat_map(bay => bay.aboard) + [item]
@@ -106,7 +164,7 @@ pub fn Repacker.arrange_with(edit self, loading: Loading, item: Size) -> List<Li
 
   // The seed is fixed, so the same request always gets the same plan.
   var search = Search {
-    bays,
+    bays: copy bays,
     homeless: [item],
     grip: @pieces.map(piece => piece.kg),
     grip_step: heaviest_kg,
@@ -114,10 +172,9 @@ pub fn Repacker.arrange_with(edit self, loading: Loading, item: Size) -> List<Li
     schedules: replace(edit @schedules, []),
   }
 
-  town = @pieces[item].town
-  for _ in 0..@steps_for(town, loading) {
+  for _ in 0..steps {
     invariant every other: Size {
-      search.has(other) == (other == item or loading.is_aboard(other))
+      search.has(other) == (other == item or any bay in bays { bay.aboard.has(other) })
     }
 
     next = search.homeless.pop() else break
@@ -125,9 +182,7 @@ pub fn Repacker.arrange_with(edit self, loading: Loading, item: Size) -> List<Li
   }
 
   swap(edit @schedules, edit search.schedules)
-  if search.homeless.is_empty() { return search.bays.map(bay => bay.aboard) }
-  @failures_by_town.increment(town)
-  none
+  if search.homeless.is_empty() { search.bays.map(bay => bay.aboard) } else { none }
 }
 
 // With roads, trucks often have room left that no run can use, so hundreds of searches fail. The
