@@ -213,6 +213,15 @@ test "a mistake in the request is named, and nothing is planned" with scenarios 
   })
 }
 
+test "a set that's spelled two ways is refused, by both names" with scenarios {
+  with_tool(() => {
+    expect run_command("-", input: case_file("set_spelled_twice.json")) == refusal(
+      "sets 'Well' and 'well ' for 'Arden' differ only in white space or capitals. "
+        + "Are they one set?"
+    )
+  })
+}
+
 test "a missing file or a wrong command line exits with 2" with scenarios {
   with_tool(() => {
     expect run_command("x")
