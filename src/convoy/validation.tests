@@ -1,3 +1,4 @@
+import random
 import ./request { Amount }
 import ./samples { carrying, in_set, limited, pallet, request_for, town, truck, water, with_roads }
 
@@ -65,6 +66,40 @@ test "a set has several pallets, all for one town" {
   expect validate(
     request_for([], [pump, in_set("well", pallet("H", "hoses", to: "Brill"))])
   ) fails :set_for_two_towns("well")
+}
+
+const spaces: List<Text> = [" ", "  ", "\t", "\n", "\u{a0}", "\u{2009}", "\u{3000}"]
+
+// Types the name with any capitals from A to Z, and with white space anywhere.
+fn mistyped(name: Str, edit rng: random.Rng) -> Text {
+  var typed = ""
+  for letter in name.char_list().map(char => "{char}") + [""] {
+    if rng.chance(0.15) { typed.add(spaces[rng.below(spaces.size)]) }
+    typed.add(if rng.chance(0.15) { letter.upper_ascii() } else { letter })
+  }
+
+  typed
+}
+
+test "a town's two sets are refused just if they're one name typed in two ways" (seed: Int) {
+  var rng = random.new(seed)
+  meant = each("azé1", "azÉ1", "azé2", "az-é1", "aze1")
+  (first, second) = (mistyped("azé1", edit rng), mistyped(meant, edit rng))
+  if first == second { return }
+
+  to = each("Arden", "Brill")
+  pumps = ["P1", "P2"].map(id => in_set(first, pallet(id, "pump")))
+  hoses = ["H1", "H2"].map(id => in_set(second, pallet(id, "hoses", to: to)))
+  camp = ["X1", "X2"].map(id => in_set("camp", pallet(id, "tents")))
+  var pallets = pumps + hoses + camp + [water("W")]
+  rng.shuffle(edit pallets)
+
+  answer = refusal(request_for([], pallets))
+  if meant == "azé1" and to == "Arden" {
+    expect answer.contains("'{first}'") and answer.contains("'{second}'")
+  } else {
+    expect answer == "accepted"
+  }
 }
 
 fn arden_with(population: u32, stock: Amount, daily_use_per_person: Amount) -> Request {
