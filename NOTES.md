@@ -50,6 +50,8 @@ Rules 1 to 7 and 11 hold with roads too. There a truck could take cargo only if 
 - Names are matched exactly, with their case. A request is refused at its first mistake: an unknown field, a
   blank or repeated name, a town, goods or essential that isn't listed, a pallet of 0 kg, a negative amount,
   goods incompatible with themselves, a set for two towns, or a set of one, which is likely a misspelling.
+- Two sets for one town are refused, by both names, if those differ only in white space or in the capitals A to Z.
+  White space is what Unicode calls so, such as a tab or a no-break space, and it may be anywhere in the name.
 - A town may be named twice in a truck's `reaches`, and a pair twice in `incompatible`. Each counts once.
 - Weights, pallet limits and populations have to fit in 32 bits. A town's daily use, and its stock and days if
   all that's requested arrived, have to fit in 64 bits, which allows about nine trillion units.

@@ -28,6 +28,12 @@ A request is JSON, like [examples/flood.json](examples/flood.json):
 
 Weights are whole kilograms. Count each essential in any one unit, with up to six decimal places.
 
+Names are matched exactly, so a misspelled `set` could part a pump from its hoses. A set of one is refused, and so are
+two sets for one town whose names differ only in white space or in the capitals A to Z, as `"Well"` and `"well "` do.
+**That can't catch** any other difference, such as `"Well"` and `"Wel"`, `"É"` and `"é"`, or a character of no width, if
+each spelling has two pallets or more. Nor can it catch a `set` that's left off a pallet while two others have it, or
+hoses that are entered for another town under another spelling.
+
 ### A truck's own load
 
 With or without roads, a truck may list what it carries for itself. Each item's `goods` is one of the listed goods,

@@ -15,6 +15,7 @@ pub type Problem =
   | incompatible_with_itself(goods: Text)
   | set_of_one(set: Text)
   | set_for_two_towns(set: Text)
+  | set_spelled_twice(town: Text, first: Text, second: Text)
   | too_large(town: Text, essential: Text)
   | missing_for_runs(owner: Text, field: Text)
   | stops_out_of_range(truck: Text)
@@ -39,6 +40,9 @@ pub Problem is Shown {
       :incompatible_with_itself(goods) => "'{goods}' is marked incompatible with itself"
       :set_of_one(set) => "set '{set}' has only one pallet. Is its name misspelled?"
       :set_for_two_towns(set) => "set '{set}' has pallets for different towns"
+      :set_spelled_twice(town, first, second) =>
+        "sets '{first}' and '{second}' for '{town}' differ only in white space or capitals. "
+          + "Are they one set?"
       :too_large(town, essential) => "the figures for '{essential}' in '{town}' are too large"
       :missing_for_runs(owner, field) => "{owner} can't be used for runs without '{field}'"
       :stops_out_of_range(truck) => "truck '{truck}' must have a max_stops from 1 to {most_stops}"
@@ -61,6 +65,7 @@ pub Problem is Shown {
 pub spec fn is_valid(request: Request) -> Bool {
   has_distinct_names(request)
     and names_only_what_is_listed(request)
+    and spells_each_set_one_way(request.pallets)
     and has_proper_sets(request.pallets)
     and is_valid_for_runs(request)
     and every truck in request.trucks { has_proper_own_load(request, truck) }
@@ -96,6 +101,17 @@ spec fn has_destination(pallet: Pallet, towns: [Town]) -> Bool {
   any town in towns {
     town.name == pallet.town
       and every essential, _ in pallet.supplies { town.essentials.has(essential) }
+  }
+}
+
+spec fn spells_each_set_one_way(pallets: [Pallet]) -> Bool {
+  opaque
+  every a in pallets {
+    every b in pallets {
+      if a.town == b.town and a.set is some(first) and b.set is some(second) {
+        first == second or bare_letters(first) != bare_letters(second)
+      }
+    }
   }
 }
 
@@ -184,6 +200,7 @@ pub fn validate(request: Request) fails Problem {
 
   // Without this step, the proof only just finishes.
   prove has_distinct_names(request) and names_only_what_is_listed(request)
+  validate_set_spellings(request.pallets)
   validate_sets(request.pallets)
   for town in request.towns {
     for name, essential in town.essentials {
@@ -226,6 +243,31 @@ fn validate_destination(pallet: Pallet, towns: [Town]) fails Problem {
       fail :unknown_essential(pallet.id, town.name, essential)
     }
   }
+}
+
+fn validate_set_spellings(pallets: [Pallet]) fails Problem {
+  claim succeeds == spells_each_set_one_way(pallets)
+
+  var spellings = Map<(Text, List<Char>), Text>()
+  for at, pallet in pallets {
+    invariant every done in pallets[..at] {
+      if done.set is some(name) { spellings.get((done.town, bare_letters(name))) == name }
+    }
+
+    invariant every key, name in spellings {
+      key.1 == bare_letters(name)
+        and any done in pallets[..at] { done.town == key.0 and done.set == name }
+    }
+
+    set = pallet.set else continue
+    first = spellings.get_or_insert((pallet.town, bare_letters(set)), set)
+    if first != set { fail :set_spelled_twice(pallet.town, first, set) }
+  }
+}
+
+// Leaves out all white space, and makes the capitals A to Z small.
+fn bare_letters(name: Str) -> List<Char> {
+  name.char_list().filter(char => not char.is_space()).map(char => char.lower_ascii())
 }
 
 fn validate_sets(pallets: [Pallet]) fails Problem {
