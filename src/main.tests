@@ -222,6 +222,20 @@ test "a set that's spelled two ways is refused, by both names" with scenarios {
   })
 }
 
+test "food that doesn't say how much food it supplies is refused" with scenarios {
+  with_tool(() => {
+    expect run_command("-", input: case_file("forgotten_supplies.json")) == refusal(
+      "pallet 'F1' is 'food', an essential of 'Arden', but its supplies don't say how much. "
+        + "0 will do"
+    )
+  })
+}
+
+test "two towns' sets may look alike, and food may supply 0, or a town that lists none"
+    with scenarios {
+  expect_output("- --explain", case_file("no_slips.json"), case_file("no_slips.out"))
+}
+
 test "a missing file or a wrong command line exits with 2" with scenarios {
   with_tool(() => {
     expect run_command("x")
