@@ -58,6 +58,28 @@ test "a pallet only supplies essentials that its town lists" {
   expect validate(request_for([], [rice])) fails :unknown_essential("R", "Arden", "rice")
 }
 
+test "a pallet of one of its town's essentials has to say how much of that it supplies" {
+  var request = request_for([], [water("W")])
+  request.goods.extend(["food", "Food"])
+  request.towns[0].essentials["food"] = Essential { stock: 0, daily_use_per_person: each(0, 1) }
+  var sent = pallet("P", each("water", "food", "Food", "pump"), to: each("Arden", "Brill"))
+  listed = each("water", "water food", "food", "").words().map(name => Text(name))
+  essentials = request.towns[Int(sent.town == "Brill")].essentials
+  for name in listed {
+    if essentials.has(name) { sent.supplies[name] = each(0, 5) }
+  }
+
+  request.pallets.extend(
+    each([sent], [in_set("camp", pallet("X", "tents", to: sent.town)), in_set("camp", sent)])
+  )
+
+  if essentials.has(sent.goods) and not listed.has(sent.goods) {
+    expect refusal(request).starts_with("pallet 'P' ")
+  } else {
+    expect refusal(request) == "accepted"
+  }
+}
+
 test "a set has several pallets, all for one town" {
   pump = in_set("well", pallet("P", "pump"))
   expect validate(request_for([], [pump, in_set("wel", pallet("H", "hoses"))])) fails :set_of_one(
