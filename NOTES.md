@@ -52,6 +52,9 @@ Rules 1 to 7 and 11 hold with roads too. There a truck could take cargo only if 
   goods incompatible with themselves, a set for two towns, or a set of one, which is likely a misspelling.
 - Two sets for one town are refused, by both names, if those differ only in white space or in the capitals A to Z.
   White space is what Unicode calls so, such as a tab or a no-break space, and it may be anywhere in the name.
+- A pallet whose `goods` is exactly the name of one of its town's essentials is refused, by its id, unless its
+  `supplies` names that essential. An amount of 0 will do. That goes for a pallet in a set too, and for an essential
+  that the town lists but doesn't use.
 - A town may be named twice in a truck's `reaches`, and a pair twice in `incompatible`. Each counts once.
 - Weights, pallet limits and populations have to fit in 32 bits. A town's daily use, and its stock and days if
   all that's requested arrived, have to fit in 64 bits, which allows about nine trillion units.

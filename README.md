@@ -34,6 +34,11 @@ two sets for one town whose names differ only in white space or in the capitals 
 each spelling has two pallets or more. Nor can it catch a `set` that's left off a pallet while two others have it, or
 hoses that are entered for another town under another spelling.
 
+A pallet with no `supplies` adds no days, and goes last. So one whose `goods` is exactly the name of one of its town's
+essentials is refused, unless its `supplies` names that essential. An amount of 0 will do. **That can't catch** forgotten
+`supplies` on goods of any other name, such as `rice` or `Food` for `food`, or a pump for water. Nor can it catch a wrong
+amount, a second essential that's left out, or an essential that the town doesn't list.
+
 ### A truck's own load
 
 With or without roads, a truck may list what it carries for itself. Each item's `goods` is one of the listed goods,

@@ -125,7 +125,7 @@ def with_urgent_cargo_that_fits(request, seed):
     """
     rng = random.Random(seed)
     for pallet in request["pallets"]:
-        pallet["supplies"] = {}
+        pallet["supplies"] = dict.fromkeys(pallet["supplies"], 0)
 
     for truck in convoy_of(request):
         towns, load = [], []
@@ -359,6 +359,10 @@ def checked_plan(request):
     return plan
 
 
+def defers_no_supplies(plan):
+    return not any(any(left["pallet"]["supplies"].values()) for left in plan["deferred"])
+
+
 def check_seed(seed):
     """Checks three kinds of request, and returns the reasons for deferral that the second one got."""
     checked_plan(make_request(seed))
@@ -372,7 +376,7 @@ def check_seed(seed):
     # The search finds the room that's there, before cargo that adds no days can take it.
     request = with_urgent_cargo_that_fits(make_request(seed), seed)
     plan = checked_plan(request)
-    assert not any(left["pallet"]["supplies"] for left in plan["deferred"]), seed
+    assert defers_no_supplies(plan), seed
     return reasons
 
 
@@ -389,7 +393,7 @@ def check_seed_with_roads(seed):
 
     # The search frees the stops and the time that it takes to carry all the essentials.
     request = with_urgent_cargo_that_fits(with_roads(make_request(seed), seed), seed)
-    assert not any(left["pallet"]["supplies"] for left in checked_plan(request)["deferred"]), seed
+    assert defers_no_supplies(checked_plan(request)), seed
     return reasons
 
 

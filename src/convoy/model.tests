@@ -53,11 +53,13 @@ fn random_request(seed: Int, truck_count: Int, scale: Scale, town_count: Int = 3
         if rng.chance(0.45) { supplies[essential] = Amount(10 * rng.below(4)) }
       }
 
+      (aid_group, goods) = ("G{rng.below(2)}", goods_names[rng.below(4)])
+      if essential_names.has(goods) and not supplies.has(goods) { supplies[goods] = 0 }
       pallets.push(Pallet {
         id: "P{number}.{member}",
         town,
-        aid_group: "G{rng.below(2)}",
-        goods: goods_names[rng.below(4)],
+        aid_group,
+        goods,
         kg: scale.pallet_kg[rng.below(scale.pallet_kg.size)],
         supplies,
         set: if size > 1 { "S{number}" } else { none },

@@ -221,8 +221,9 @@ test "a truck's own water supplies no town, and may fill the truck" {
 test "cargo doesn't ride with an own load that it's incompatible with" {
   (own, sent) = each(("fuel", "water"), ("water", "fuel"))
   lorry = carrying(truck("T", 900, 9), "pump 1 0, {own} 1 0")
-  camp = [in_set("camp", pallet("X", "tents")), in_set("camp", pallet("B", sent))]
-  expect deferred_for([lorry], [pallet("A", sent), pallet("Y", "tents")] + camp)
+  (alone, member) = (Pallet { ..water("A"), goods: sent }, Pallet { ..water("B"), goods: sent })
+  camp = [in_set("camp", pallet("X", "tents")), in_set("camp", member)]
+  expect deferred_for([lorry], [alone, pallet("Y", "tents")] + camp)
     == [("A", :incompatible_load), ("X", :incompatible_load), ("B", :incompatible_load)]
 }
 

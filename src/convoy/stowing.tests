@@ -1,13 +1,14 @@
 import ./planner
-import ./request { Pallet, Request, Truck }
+import ./request { Amount, Pallet, Request, Truck }
 import ./samples {
   carrying, ids, in_set, limited, pallet, request_for, town, truck, water, with_roads,
 }
 
 // Returns each truck's ids. The pallets are made to add no days, so that they're chosen in order.
 fn stowed(trucks: [Truck], pallets: [Pallet], roads: Str? = none) -> List<Text> {
+  supplies: Map<Text, Amount> = Map.of_pairs([("water", 0)])
   var request = Request {
-    ..request_for(trucks, pallets.map(sent => Pallet { ..sent, supplies: Map() })),
+    ..request_for(trucks, pallets.map(sent => Pallet { ..sent, supplies })),
     towns: ["Arden", "Brill", "Corve", "Dunn"].map(name => town(name, 0)),
   }
 

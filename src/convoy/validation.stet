@@ -12,6 +12,7 @@ pub type Problem =
   | unknown_town(named_by: Text, town: Text)
   | unknown_goods(named_by: Text, goods: Text)
   | unknown_essential(pallet: Text, town: Text, essential: Text)
+  | missing_supplies(pallet: Text, town: Text, essential: Text)
   | incompatible_with_itself(goods: Text)
   | set_of_one(set: Text)
   | set_for_two_towns(set: Text)
@@ -37,6 +38,9 @@ pub Problem is Shown {
       :unknown_goods(named_by, goods) => "{named_by} names the goods '{goods}', which aren't listed"
       :unknown_essential(pallet, town, essential) =>
         "pallet '{pallet}' supplies '{essential}', which isn't among the essentials of '{town}'"
+      :missing_supplies(pallet, town, essential) =>
+        "pallet '{pallet}' is '{essential}', an essential of '{town}', "
+          + "but its supplies don't say how much. 0 will do"
       :incompatible_with_itself(goods) => "'{goods}' is marked incompatible with itself"
       :set_of_one(set) => "set '{set}' has only one pallet. Is its name misspelled?"
       :set_for_two_towns(set) => "set '{set}' has pallets for different towns"
@@ -65,6 +69,7 @@ pub Problem is Shown {
 pub spec fn is_valid(request: Request) -> Bool {
   has_distinct_names(request)
     and names_only_what_is_listed(request)
+    and forgets_no_supplies(request.pallets, request.towns)
     and spells_each_set_one_way(request.pallets)
     and has_proper_sets(request.pallets)
     and is_valid_for_runs(request)
@@ -101,6 +106,18 @@ spec fn has_destination(pallet: Pallet, towns: [Town]) -> Bool {
   any town in towns {
     town.name == pallet.town
       and every essential, _ in pallet.supplies { town.essentials.has(essential) }
+  }
+}
+
+// Says that a pallet of one of its town's essentials names that essential in its supplies.
+spec fn forgets_no_supplies(pallets: [Pallet], towns: [Town]) -> Bool {
+  opaque
+  every pallet in pallets {
+    every town in towns {
+      if town.name == pallet.town and town.essentials.has(pallet.goods) {
+        pallet.supplies.has(pallet.goods)
+      }
+    }
   }
 }
 
@@ -213,6 +230,7 @@ pub fn validate(request: Request) fails Problem {
 
   validate_for_runs(request)
   for truck in request.trucks { validate_own_load(request, truck) }
+  validate_supplies(request.pallets, request.towns)
 }
 
 fn distinct_names(kind: Str, names: [Text]) -> Set<Text> fails Problem {
@@ -241,6 +259,17 @@ fn validate_destination(pallet: Pallet, towns: [Town]) fails Problem {
   for essential, _ in pallet.supplies {
     if not town.essentials.has(essential) {
       fail :unknown_essential(pallet.id, town.name, essential)
+    }
+  }
+}
+
+fn validate_supplies(pallets: [Pallet], towns: [Town]) fails Problem {
+  claim succeeds == forgets_no_supplies(pallets, towns)
+
+  for pallet in pallets {
+    if pallet.supplies.has(pallet.goods) { continue }
+    if towns.any(town => town.name == pallet.town and town.essentials.has(pallet.goods)) {
+      fail :missing_supplies(pallet.id, pallet.town, pallet.goods)
     }
   }
 }
