@@ -116,6 +116,18 @@ test "the average weight for a pallet space leaves out own loads" with scenarios
   )
 }
 
+test "an own load is blamed if it keeps cargo off every truck that could take it" with scenarios {
+  expect_output("-", case_file("spare_diesel.json"), case_file("spare_diesel.out"))
+}
+
+test "an own load is blamed, and not another truck's run" with scenarios {
+  expect_output(
+    "- --json",
+    case_file("spare_diesel_on_roads.json"),
+    case_file("spare_diesel_on_roads.out"),
+  )
+}
+
 test "the JSON shows an own load last, and counts its weight" with scenarios {
   expect_output("- --json", case_file("own_load_json.json"), case_file("own_load_json.out"))
 }
