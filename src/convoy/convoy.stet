@@ -56,6 +56,7 @@ pub fn plan(wanted: Request) -> Plan fails Problem {
   claim if succeeds { result.carries_what_was_chosen() }
   claim if succeeds { result.defers_nothing_that_fits(wanted) }
   claim if succeeds { result.gives_true_reasons(wanted) }
+  claim if succeeds { result.raises_no_false_hope(wanted) }
   claim if succeeds { result.shows_true_days(wanted) }
 
   planner.plan(wanted)

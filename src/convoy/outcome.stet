@@ -125,6 +125,18 @@ pub spec fn Plan.gives_true_reasons(self, request: Request) -> Bool {
   }
 }
 
+// Says, without the rules for reasons, that nobody is sent to look for room, time or other cargo to
+// leave out, unless some truck could carry the pallet and its set if it had no other cargo.
+pub spec fn Plan.raises_no_false_hope(self, request: Request) -> Bool {
+  every left in @deferred {
+    if left.reason is :run_full | :incompatible_load | :no_room {
+      any truck in request.trucks {
+        can_carry(request, truck, with_its_set(request.pallets, left.pallet))
+      }
+    }
+  }
+}
+
 // Says that each essential of each town has a line, whose days follow from the town's own figures
 // and from what the manifests bring it.
 pub spec fn Plan.shows_true_days(self, request: Request) -> Bool {
