@@ -1,9 +1,7 @@
 # Notes
 
 ## Open questions
-- Does a truck's own load count for incompatibility? The ticket that added it doesn't say, but rule 2 covers all
-  that a truck carries, so it does. If diesel is marked incompatible with food, a truck with spare diesel takes no
-  food, and one whose own load has both is refused. To exempt a sealed can, list it as goods of another name.
+None.
 
 ## Rules that must always hold
 1. With its own load counted, no truck is over its weight limit or its pallet limit.
@@ -46,7 +44,7 @@ Rules 1 to 7 and 11 hold with roads too. There a truck could take cargo only if 
 - Cargo goes on a truck that already stops at its town if there's one with room. Making room may add stops.
 - Incompatibility works both ways, and goes by a pallet's `goods`, not by what it `supplies`.
 - The reason given is the first that applies of `unreachable`, `incompatible_set`, `too_big`, `too_far`,
-  `run_full`, `incompatible_load` and `no_room`. All of a set's pallets get the set's reason.
+  `incompatible_own_load`, `run_full`, `incompatible_load` and `no_room`. All of a set's pallets get the set's reason.
 - Names are matched exactly, with their case. A request is refused at its first mistake: an unknown field, a
   blank or repeated name, a town, goods or essential that isn't listed, a pallet of 0 kg, a negative amount,
   goods incompatible with themselves, a set for two towns, or a set of one, which is likely a misspelling.
@@ -64,8 +62,10 @@ Rules 1 to 7 and 11 hold with roads too. There a truck could take cargo only if 
 - It stays aboard for the whole trip. It's never unloaded or deferred, supplies no town, and belongs to no aid group.
 - Wherever the plan uses a truck's weight and pallet limits, it uses what the own load leaves of them. That includes
   `too_big`, and the convoy's average weight for a pallet space.
-- Cargo that's incompatible with it doesn't go on that truck. For the reasons, it counts like any other incompatible
-  goods aboard, so it can cause `incompatible_load`, but never `too_big` or `too_far` by its goods.
+- Cargo that's incompatible with it doesn't go on that truck. To exempt a sealed can, list it as goods of another name.
+- `incompatible_own_load` means that every truck that reaches the town, is big enough and has time to go there alone
+  has an own load that's incompatible with the pallet or set. If only some do, it counts like any other incompatible
+  goods aboard, so it can cause `incompatible_load`. Its goods never cause `too_big` or `too_far`.
 - These are refused, by the truck's name: an item with unlisted goods, of 0 kg or with a figure that doesn't fit in
   32 bits, and an own load that alone is over `max_kg` or `max_pallets` or has incompatible goods. Exactly at a limit
   is allowed.

@@ -50,8 +50,9 @@ With or without roads, a truck may list what it carries for itself. Each item's 
 ```
 
 Enter the truck's full limits, and cargo gets what the own load leaves of them. An own load is never unloaded, and
-supplies no town. **`incompatible` applies to it too,** so the truck takes no cargo that's incompatible with it. An own
-load is refused if it's over a limit by itself, or has goods that are incompatible with each other.
+supplies no town. **`incompatible` applies to it too,** so the truck takes no cargo that's incompatible with it. If that
+rules out every truck that could have taken a pallet or set, its reason is `incompatible_own_load`. An own load is
+refused if it's over a limit by itself, or has goods that are incompatible with each other.
 
 The report counts it in the truck's title, and lists it:
 
@@ -135,6 +136,7 @@ The claims are on `plan` in [src/convoy/convoy.stet](src/convoy/convoy.stet).
 - Fewest days go first, and cargo that adds no days goes last. More urgent cargo is passed over only if no truck
   could take it beside the cargo of the earlier turns, on the trucks that the manifests show.
 - No deferred pallet or set could be added to a truck as it's loaded, and its reason is the first that's true of it.
+  Room, a full run or the goods aboard are blamed only if some truck could have taken it with no other cargo.
 - Each essential of each town has one line, in order, whose days follow from the town's stock and the
   manifests' pallets, rounded down to a hundredth.
 

@@ -237,8 +237,11 @@ def reason_for(unit, trucks, loads):
         return "incompatible_set"
     if not any(has_room(truck, unit) for truck, _ in reaching):
         return "too_big"
-    if not any(has_room(truck, unit) and truck.can_serve([unit[0]["town"]]) for truck, _ in reaching):
+    able = [truck for truck, _ in reaching if has_room(truck, unit) and truck.can_serve([unit[0]["town"]])]
+    if not able:
         return "too_far"
+    if not any(is_compatible(aboard_with(truck, unit)) for truck in able):
+        return "incompatible_own_load"
     if any(has_room(truck, load + unit) and is_compatible(aboard_with(truck, load + unit)) for truck, load in reaching):
         return "run_full"
     return "incompatible_load" if any(has_room(truck, load + unit) for truck, load in reaching) else "no_room"
@@ -398,15 +401,21 @@ def check_seed_with_roads(seed):
 
 
 def check_seed_with_own_loads(seed):
-    checked_plan(with_own_loads(make_request(seed), seed))
-    checked_plan(with_own_loads(with_roads(make_request(seed, pallet_count=600), seed, minutes=(150, 500)), seed))
+    """Checks three kinds of request with own loads, and returns the reasons for deferral that they got."""
+    requests = [
+        make_request(seed),
+        with_one_truck_for_each_town(make_request(seed)),
+        with_roads(make_request(seed, pallet_count=600), seed, minutes=(150, 500)),
+    ]
+    plans = [checked_plan(with_own_loads(request, seed)) for request in requests]
+    return {left["reason"] for plan in plans for left in plan["deferred"]}
 
 
 if __name__ == "__main__":
     with ProcessPoolExecutor(4) as pool:
         assert len(set().union(*pool.map(check_seed, range(4)))) == 5, "some reason was never given"
         assert {"too_far", "run_full"} <= set().union(*pool.map(check_seed_with_roads, range(4)))
-        list(pool.map(check_seed_with_own_loads, range(4)))
+        assert "incompatible_own_load" in set().union(*pool.map(check_seed_with_own_loads, range(4)))
 
     request = make_request(3)
     printed = run(request, "--json")

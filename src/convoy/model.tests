@@ -320,11 +320,11 @@ fn model_reason(request: Request, plan: Plan, unit: [Pallet]) -> Reason {
   if reaching.is_empty() { return :unreachable }
   if not is_compatible(request, unit) { return :incompatible_set }
   if reaching.all(manifest => not has_room(manifest.truck, unit)) { return :too_big }
-  if not reaching.any(
-    manifest => has_room(manifest.truck, unit) and can_finish(request, manifest.truck, unit)
-  ) {
-    return :too_far
-  }
+  able = reaching
+    .map(manifest => manifest.truck)
+    .filter(truck => has_room(truck, unit) and can_finish(request, truck, unit))
+  if able.is_empty() { return :too_far }
+  if able.all(truck => not is_compatible_on(request, truck, unit)) { return :incompatible_own_load }
 
   for manifest in reaching {
     load = manifest.pallets + unit

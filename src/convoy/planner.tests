@@ -224,12 +224,21 @@ test "cargo doesn't ride with an own load that it's incompatible with" {
   (alone, member) = (Pallet { ..water("A"), goods: sent }, Pallet { ..water("B"), goods: sent })
   camp = [in_set("camp", pallet("X", "tents")), in_set("camp", member)]
   expect deferred_for([lorry], [alone, pallet("Y", "tents")] + camp)
-    == [("A", :incompatible_load), ("X", :incompatible_load), ("B", :incompatible_load)]
+    == ["A", "X", "B"].map(id => (Text(id), Reason.incompatible_own_load))
 }
 
 test "an own load's goods don't make a town too far, or a run full" {
   lorry = limited(carrying(truck("Lorry", 900, 9), "fuel 1 0"), 1, 100)
   pallets = [pallet("X", "tents"), water("B", "Brill")]
-  expect reasons_on_roads([lorry], pallets) == [:incompatible_load]
+  expect reasons_on_roads([lorry], pallets) == [:incompatible_own_load]
   expect reasons_on_roads([limited(lorry, 1, 99)], pallets) == [:too_far]
+}
+
+test "an own load isn't blamed if a truck without it could have taken the cargo" {
+  lorry = carrying(truck("Lorry", 900, 9), "fuel 1 0")
+  pallets = [water("A"), water("B", "Brill")]
+  expect deferred_for([lorry, truck("Van", 900, 1)], pallets) == [("B", :incompatible_load)]
+
+  unable = each(truck("Van", 900, 1, "Arden"), truck("Van", 99, 9))
+  expect deferred_for([lorry, unable], pallets[1..]) == [("B", :incompatible_own_load)]
 }

@@ -74,11 +74,7 @@ pub spec fn is_valid(request: Request) -> Bool {
     and has_proper_sets(request.pallets)
     and is_valid_for_runs(request)
     and every truck in request.trucks { has_proper_own_load(request, truck) }
-    and every town in request.towns {
-      every name, essential in town.essentials {
-        not name.is_blank() and has_small_figures(town, name, essential, request.pallets)
-      }
-    }
+    and has_proper_essentials(request.towns, request.pallets)
 }
 
 spec fn has_distinct_names(request: Request) -> Bool {
@@ -146,6 +142,14 @@ spec fn has_proper_sets(pallets: [Pallet]) -> Bool {
 spec fn has_proper_own_load(request: Request, truck: Truck) -> Bool {
   can_carry_own_load(request, truck)
     and every item in own_load_of(truck) { request.goods.has(item.goods) }
+}
+
+spec fn has_proper_essentials(towns: [Town], pallets: [Pallet]) -> Bool {
+  every town in towns {
+    every name, essential in town.essentials {
+      not name.is_blank() and has_small_figures(town, name, essential, pallets)
+    }
+  }
 }
 
 spec fn has_small_figures(town: Town, name: Text, essential: Essential, pallets: [Pallet]) -> Bool {
@@ -219,15 +223,7 @@ pub fn validate(request: Request) fails Problem {
   prove has_distinct_names(request) and names_only_what_is_listed(request)
   validate_set_spellings(request.pallets)
   validate_sets(request.pallets)
-  for town in request.towns {
-    for name, essential in town.essentials {
-      if name.is_blank() { fail :blank_essential(town.name) }
-      if not is_computable(town, name, essential, request.pallets) {
-        fail :too_large(town.name, name)
-      }
-    }
-  }
-
+  validate_essentials(request.towns, request.pallets)
   validate_for_runs(request)
   for truck in request.trucks { validate_own_load(request, truck) }
   validate_supplies(request.pallets, request.towns)
@@ -306,6 +302,17 @@ fn validate_sets(pallets: [Pallet]) fails Problem {
     set = name else continue
     if members.size == 1 { fail :set_of_one(set) }
     if members.any(pallet => pallet.town != members[0].town) { fail :set_for_two_towns(set) }
+  }
+}
+
+fn validate_essentials(towns: [Town], pallets: [Pallet]) fails Problem {
+  claim succeeds == has_proper_essentials(towns, pallets)
+
+  for town in towns {
+    for name, essential in town.essentials {
+      if name.is_blank() { fail :blank_essential(town.name) }
+      if not is_computable(town, name, essential, pallets) { fail :too_large(town.name, name) }
+    }
   }
 }
 
