@@ -2,9 +2,10 @@
 """Times the built program on eight trucks, sixty towns, 600 pallets and six stops, and checks its plans."""
 import resource
 import sys
+from concurrent.futures import ProcessPoolExecutor
 
 sys.dont_write_bytecode = True
-from full_size import checked_plan, make_request, with_roads
+from full_size import checked_plan, make_request, with_own_loads, with_roads, with_roomy_trucks
 
 MAX_SECONDS = 20
 
@@ -23,5 +24,13 @@ def seconds_to_plan(request):
 
 
 if __name__ == "__main__":
-    seconds = seconds_to_plan(sixty_towns(2, 720))
-    assert seconds <= MAX_SECONDS, f"it took {seconds:.0f} s"
+    # The first is the one in REVIEWS.md. The others have less time, more time and room, and own loads.
+    requests = [
+        sixty_towns(2, 720),
+        sixty_towns(0, 600),
+        with_roomy_trucks(sixty_towns(1, 900)),
+        with_own_loads(sixty_towns(5, 720), 5),
+    ]
+    with ProcessPoolExecutor(2) as pool:
+        seconds = list(pool.map(seconds_to_plan, requests))
+    assert max(seconds) <= MAX_SECONDS, f"they took {[round(each) for each in seconds]} s"
