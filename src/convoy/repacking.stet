@@ -10,7 +10,7 @@
 import random { Rng }
 import ./exhaustive
 import ./loading { Loading }
-import ./request { Truck }
+import ./request { Truck, most_stops }
 import ./schedule { Schedule }
 import ./ways { place_named }
 
@@ -292,17 +292,17 @@ fn Search.choose_dropped_stops(
   if bay.aboard.any(other => repacker.pieces[other].town == piece.town) { return [] }
 
   var stops = bay.stops_beside(piece, repacker, @grip)
-  var wanted = stops.map(stop => stop.town) + [piece.town]
-  wanted.sort()
-  if schedule.can_serve(wanted) { return [] }
+  if stops.size < schedule.max_stops()
+      and schedule.can_serve([piece.town] + stops.map(stop => stop.town)) {
+    return []
+  }
 
   for edit stop in stops { stop.cost = blur(edit @rng, stop.cost) }
   stops.sort_by(stop => -stop.cost)
-  var kept: List<Size> = [piece.town], dropped = List<Size>()
+  var kept = schedule.idle_route(), dropped = List<Size>()
+  if not schedule.add_stop(edit kept, piece.town) { panic("a carrier has time to go there alone") }
   for stop in stops {
-    at = kept.count(town => town < stop.town)
-    kept.insert(at, stop.town)
-    if not schedule.can_serve(kept) { dropped.push(kept.remove(at)) }
+    if not schedule.add_stop(edit kept, stop.town) { dropped.push(stop.town) }
   }
 
   dropped
@@ -314,6 +314,7 @@ data HeldStop { town: Size, cost: Int }
 // Lists the stops of the cargo that may share the truck with this piece.
 fn Bay.stops_beside(self, piece: Piece, repacker: Repacker, grip: [Int]) -> List<HeldStop> {
   var stops = List<HeldStop>()
+  stops.reserve(most_stops)
   for item in @aboard {
     other = repacker.pieces[item]
     if repacker.clashes[piece.kind][other.kind] { continue }

@@ -1,6 +1,9 @@
 // What the planners enter: the towns, the trucks and the pallets that aid groups ask to send.
 import json { Json }
 
+// A run's order is found by trying them all, so a higher limit would need another method.
+pub const most_stops = 6
+
 pub type Name = Text where not it.is_blank(), "can't be blank"
 pub type Kilograms = u32 where it > 0, "must be at least 1"
 

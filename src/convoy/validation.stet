@@ -1,10 +1,7 @@
 // Refuses a request whose parts don't agree. Most of these are typing mistakes that would otherwise
 // give a plan that looks right, with a set split or a town passed over.
-import ./request { Essential, Pallet, Request, Road, Town, Truck }
+import ./request { Essential, Pallet, Request, Road, Town, Truck, most_stops }
 import ./rules { can_carry_own_load, own_load_of, supplied, times_listed }
-
-// A run's order is found by trying them all, so a higher limit would need another method.
-const most_stops = 6
 
 pub type Problem =
   | repeated(kind: Text, name: Text)
