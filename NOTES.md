@@ -87,6 +87,8 @@ Rules 1 to 7 and 11 hold with roads too. There a truck could take cargo only if 
 - The stops go in the order that gets the truck home soonest. A tie goes to the least sum of arrival times, and
   then to the town listed first in `towns`, at the first stop that differs.
 - A truck can take cargo only if its run then keeps within `max_stops` and `max_minutes`. Exactly at a limit is allowed.
+- Eight trucks, sixty towns, 600 pallets and six stops are planned in 20 seconds at most. For that, if any truck may
+  make six stops, the search for room gives up sooner once it has failed for more than twelve towns.
 - `too_far` means that no truck that reaches the town and is big enough has time to go there alone.
 - `run_full` means that a truck that reaches the town has room and no incompatible goods, and only its run
   prevents it. That may be a truck that hasn't time to go there even alone, if another one has.

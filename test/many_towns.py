@@ -17,6 +17,12 @@ def sixty_towns(seed, minutes):
     return with_roads(request, seed, stops=(6, 6), minutes=(minutes, minutes))
 
 
+def with_spokes_only(request):
+    """Gives each town just a road to the depot. All orders of stops then take as long, so none fails early."""
+    names = [town["name"] for town in request["towns"]]
+    return {**request, "roads": [{"from": "Base", "to": name, "minutes": 30 + at} for at, name in enumerate(names)]}
+
+
 def seconds_to_plan(request):
     started = resource.getrusage(resource.RUSAGE_CHILDREN).ru_utime
     checked_plan(request)
@@ -24,13 +30,14 @@ def seconds_to_plan(request):
 
 
 if __name__ == "__main__":
-    # The first is the one in REVIEWS.md. The others have less time, more time and room, and own loads.
+    # The first is the one in REVIEWS.md. The others have less time, more time and room, own loads, and a hard map.
     requests = [
         sixty_towns(2, 720),
         sixty_towns(0, 600),
         with_roomy_trucks(sixty_towns(1, 900)),
         with_own_loads(sixty_towns(5, 720), 5),
+        with_spokes_only(sixty_towns(3, 770)),
     ]
-    with ProcessPoolExecutor(2) as pool:
+    with ProcessPoolExecutor(3) as pool:
         seconds = list(pool.map(seconds_to_plan, requests))
     assert max(seconds) <= MAX_SECONDS, f"they took {[round(each) for each in seconds]} s"

@@ -18,6 +18,9 @@ import ./ways { place_named }
 // but they're all spent on most consignments that end up deferred.
 const max_steps = 5000
 
+// Up to this many towns never have their searches shortened for each other's sake.
+const few_towns = 12
+
 // With up to this many trucks and pallets, no arrangement is missed.
 const few_trucks = 4
 const few_pallets = 12
@@ -187,11 +190,14 @@ fn Repacker.search_for_room(edit self, bays: [Bay], item: Size, steps: Int) -> L
 
 // With roads, trucks often have room left that no run can use, so hundreds of searches fail. The
 // first ones for a town are for its most urgent cargo, and are the likeliest to succeed, so they
-// get the most steps.
+// get the most steps. Steps cost most with six stops, so then they also shrink as searches fail for
+// more than a few towns.
 fn Repacker.steps_for(self, town: Size, loading: Loading) -> Int {
   if loading.request.roads is none { return max_steps }
   failures = @failures_by_town.get(town) else 0
-  (2 * max_steps).ceil_div(1 + failures)
+  has_long_runs = loading.request.trucks.any(truck => truck.max_stops == most_stops)
+  towns = if has_long_runs { max(few_towns, @failures_by_town.size) } else { few_towns }
+  (2 * max_steps * few_towns).ceil_div((1 + failures) * towns)
 }
 
 fn Repacker.is_hopeless(self, bays: [Bay], piece: Piece) -> Bool {
