@@ -248,6 +248,22 @@ test "two towns' sets may look alike, and food may supply 0, or a town that list
   expect_output("- --explain", case_file("no_slips.json"), case_file("no_slips.out"))
 }
 
+test "a negative max_stops is told the range that's allowed" with scenarios {
+  with_tool(() => {
+    expect run_command("-", input: case_file("negative_stops.json"))
+      == refusal("line 13: trucks[1].max_stops of truck 'Van': must be 1 to 6")
+  })
+}
+
+test "a misspelled field or a syntax error gives its line once" with scenarios {
+  with_tool(() => {
+    expect run_command("-", input: valley.replace(`"supplies"`, `"suplies"`))
+      == refusal("line 20: pallets[0].suplies: suplies isn't allowed here. Did you mean supplies?")
+    expect run_command("-", input: valley.replace(`"supplies":`, `"supplies"`))
+      == refusal("must be JSON, but has a syntax error at line 20, column 102")
+  })
+}
+
 test "a missing file or a wrong command line exits with 2" with scenarios {
   with_tool(() => {
     expect run_command("x")
