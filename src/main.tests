@@ -6,6 +6,7 @@ const flood_report: Str = embed "../examples/flood.txt"
 const valley: Str = embed "../examples/valley.json"
 const valley_report: Str = embed "../examples/valley.txt"
 const cases = embed "../test/cases/"
+const digits = ascii_set("0123456789")
 
 fn with_tool(scene: fn()) {
   scenarios.run(main, autostart: false, files: [("flood.json", flood)], scene)
@@ -270,6 +271,53 @@ test "a missing file or a wrong command line exits with 2" with scenarios {
       == CommandResult { exit_code: 2, stderr: "convoy: \"x\": no such file or folder\n" }
     expect run_command("").exit_code == 2
   })
+}
+
+// Returns the refusal, if any, when the field's first figure is replaced with this one.
+fn refusal_with(field: Str, figure: Int) -> Text? {
+  source = case_file("own_load_on_roads.json")
+  (before, some(rest)) = source.cut_text(field) else panic("the request has the field")
+  changed = "{before}{field}{figure}{rest[rest.skip(0, digits)..]}"
+  request = Request.from_json(changed) catch e { return describe(e, changed) }
+  _ = convoy.plan(request) catch problem {
+    // A figure that's in range may still be at odds with the own load.
+    return if problem is :own_load_too_heavy(_, _) | :own_load_too_bulky(_, _) {
+      none
+    } else {
+      problem.text()
+    }
+  }
+
+  none
+}
+
+test "the range that a refusal offers for a whole number is just what's accepted" {
+  field = each(
+    `"population": `,
+    `"minutes": `,
+    `"max_kg": `,
+    `"max_pallets": `,
+    `"max_stops": `,
+    `"max_minutes": `,
+    `"minutes_per_stop": `,
+    `"water", "kg": `,
+    `"spaces": `,
+    `"Wellspring", "goods": "water", "kg": `,
+  )
+
+  message = refusal_with(field, each(-1, 1 << 32)) else panic("the figure is refused")
+  [.., low, "to", high] = message.words().list() else panic("the refusal ends with a range")
+  (some(least), some(most)) = (low.to_int(), high.to_int()) else panic("the range is in figures")
+  expect refusal_with(field, least) is none and refusal_with(field, most) is none
+  expect refusal_with(field, least - 1) is not none and refusal_with(field, most + 1) is not none
+}
+
+test "a damaged request gives its line just once" (position: u16, new_byte: u8) {
+  var damaged = copy each(flood, valley, case_file("own_weight.json")).bytes
+  damaged[Int(position) % damaged.size] = new_byte
+  _ = Request.from_json(damaged) catch e {
+    expect describe(e, damaged).count("line ") == Int(e.offset is not none)
+  }
 }
 
 test "a damaged request is refused or planned, and never panics" (position: u16, new_byte: u8) {
