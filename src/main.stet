@@ -21,13 +21,17 @@ fn report_error(exit_code: u8, message: Str) -> u8 {
 
 // Says where the mistake is, by its line and its path, as far as those are known.
 fn describe(mistake: json.Error, source: [u8]) -> Text {
-  var message = ""
-  if mistake.offset is some(offset) {
-    message.add("line {source.first_items(offset).count(byte => byte == '\n') + 1}: ")
+  path = if mistake.path.is_empty() { "" } else { "{mistake.path}: " }
+  reason = "{mistake.reason}"
+
+  // The reasons for an unknown field and for most syntax errors have the line already.
+  if reason.starts_with("line ") and reason.cut_text(": ") is (line, some(rest)) {
+    return "{line}: {path}{rest}"
   }
 
-  if not mistake.path.is_empty() { message.add("{mistake.path}: ") }
-  message + "{mistake.reason}"
+  offset = mistake.offset else return path + reason
+  if reason.contains(" at line ") { return path + reason }
+  "line {source.first_items(offset).count(byte => byte == '\n') + 1}: {path}{reason}"
 }
 
 fn main() -> u8 {

@@ -60,8 +60,19 @@ pub Pallet is Json
 // `incompatible` would silently drop a rule.
 pub fn Request.from_json(source: [u8]) -> Request fails json.Error {
   json.decode_strict<Request>(source) catch mistake {
-    owner = owner_of_field(mistake.path, source) else fail mistake
-    fail json.Error { ..mistake, path: "{mistake.path} of {owner}" }
+    var told = json.Error { ..mistake, reason: with_true_range(mistake.reason, mistake.path) }
+    if owner_of_field(mistake.path, source) is some(owner) { told.path.add(" of {owner}") }
+    fail told
+  }
+}
+
+// The reader offers a u32's whole range, even for a field that allows less.
+fn with_true_range(reason: LogLine, path: Str) -> LogLine {
+  if "{reason}" != "must be 0 to {u32.max_value()}" { return reason }
+  match path.cut_last('.').1 {
+    some("max_stops") => "must be 1 to {most_stops}"
+    some("kg" | "minutes") => "must be 1 to {u32.max_value()}"
+    else => reason
   }
 }
 
