@@ -144,7 +144,7 @@ With roads, a truck reaches a town only if it has a way there. It can take cargo
 stops then keeps within its limits.
 
 It's also proved that `plan` refuses a request only if it has one of the mistakes in NOTES.md, and never plans one that has.
-Refusing an unknown field is part of reading JSON, which is only tested.
+Refusing an unknown field is part of reading JSON, which is only tested. So is which set names count as spelled alike.
 
 **Where the proofs stop:**
 - They judge the trucks as they're loaded. Moving cargo between trucks might have made room for a pallet that's
@@ -156,6 +156,8 @@ as it's made. A wrong one would stop the program, and not break a rule or lose t
 pallet of 0 kg, a negative amount or a figure that doesn't fit in 32 bits is caught as the value is read or built.
 
 **Only tested:**
+- That up to four trucks miss no room for the first twelve pallets. The tests draw requests that only just fit, and
+  compare the trial of every arrangement, and the quick test of a run's stops, with plain versions.
 - Ties, which cargo a need gets, the aid groups' turns, and that the search finds room. Small convoys, with
   pallets from 1 to 975 kg, are compared with a slow model that tries every arrangement. Eight-truck plans
   are compared with a separate ranking in test/full_size.py. Both are done with roads and own loads too.
@@ -176,7 +178,7 @@ These are its misses on random requests. A miss is a request in which any cargo 
 
 | Roads | Request | Judged by | Misses |
 |-|-|-|-|
-| No | Up to 10 pallets | Trying every arrangement | 0 of 40,000 |
+| Half | 2 to 4 tight trucks, for the first twelve pallets | Trying every arrangement | 0 of 3,000 |
 | No | 2 to 4 trucks, up to 22 pallets | A search 20 times as long | 40 of 5,000 |
 | No | 8 trucks | A search 20 times as long | 8 of 40 |
 | Yes | 2 to 4 trucks, 4 to 22 pallets | An exact search, which gave up on 2 | 0 of 40,000 |
@@ -184,9 +186,22 @@ These are its misses on random requests. A miss is a request in which any cargo 
 | Yes | 8 trucks, 12 towns, and cargo that's made to just fill them | All of it can go | 4 of 200, by 5 pallets in all |
 | Yes | 8 trucks, 12 towns, 600 pallets | A search at least 10 times as long | 17 of 40 |
 
-A longer search can miss too, so its figures are lower bounds. `max_steps` in src/convoy/repacking.stet trades time
-for fewer misses.
+A longer search can miss too, so its figures are lower bounds. The other rows for 2 to 4 trucks are of the bounded
+search alone, without the trial of every arrangement. `max_steps` in src/convoy/repacking.stet trades time for fewer misses.
 
 Eight trucks, twelve towns and 600 pallets take up to a few seconds. With roads, 400 such requests took 0.4 s on
 average and 2.4 s at most. Forty trucks and 3,000 pallets take up to about a minute, or with roads and sixty
-towns about two minutes and 500 MB.
+towns up to about a minute and 50 MB.
+
+**Eight trucks, sixty towns, 600 pallets and six stops take 3 to 7 s and about 20 MB,** or up to 10 s on maps where
+all orders of the stops take about as long. test/many_towns.py holds five such requests to 20 s. To be that quick, if any
+truck may make six stops, the search gives up sooner once it has failed for more than twelve towns. So it never does with
+twelve towns. This is what that costs in cargo, on 40 random requests of sixty towns:
+
+| | Full search | As it is |
+|-|-|-|
+| Pallets that go | 5,953 | 5,951 |
+| Tonnes that go | 3,324 | 3,310 |
+| The most that one request loses | | 3 pallets, or 7% of its weight |
+
+In 33 of them the days of supply are the same. In the other 7 they're worse, but not the lowest 24 of the 240 figures.
