@@ -119,12 +119,6 @@ fn reason_as_loaded(loading: Loading, item: Size) -> Reason {
   claim result.is_true_of(pallets, loading.request, loading.loads())
 
   reaching = trucks_reaching(loading, item)
-  prove every at, truck in loading.request.trucks {
-    if loading.has_room(item, at) returns has_room {
-      has_room == is_within_limits(truck, loading.loads()[at] + pallets)
-    }
-  }
-
   with_room = reaching.filter(truck => loading.has_room(item, truck))
   prove every at, truck in loading.request.trucks {
     with_room.has(at)
