@@ -30,7 +30,7 @@ def seconds_to_plan(request):
 
 
 if __name__ == "__main__":
-    # The first is the one in REVIEWS.md. The others have less time, more time and room, own loads, and a hard map.
+    # The first once took over two minutes. The others have less time, more time and room, own loads, and a hard map.
     requests = [
         sixty_towns(2, 720),
         sixty_towns(0, 600),
