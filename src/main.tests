@@ -51,13 +51,33 @@ test "the example is planned, from a file or from standard input" with scenarios
 
 test "a missing file or a wrong command line exits with 2" with scenarios {
   with_tool(() => {
-    expect run_command("x")
-      == CommandResult { exit_code: 2, stderr: "convoy: \"x\": no such file or folder\n" }
+    name = each("x", "nowhere.json")
+    expect run_command(name)
+      == CommandResult { exit_code: 2, stderr: "convoy: \"{name}\": no such file or folder\n" }
     expect run_command("").exit_code == 2
   })
 }
 
 // Which cargo goes
+
+test "the larger of two equally short towns goes first, and aid groups take turns with the rest"
+    with scenarios {
+  expect_case("ties", "--explain")
+}
+
+test "an incompatible set stays behind, and water for a town with no people goes last"
+    with scenarios {
+  expect_case("incompatible_set", "--explain")
+}
+
+test "a small pallet can shut out a large one, by an average that counts an idle truck"
+    with scenarios {
+  expect_case("small_shuts_out_large", "--explain")
+}
+
+test "the average weight for a pallet space is rounded down" with scenarios {
+  expect_case("rounded_average", "--explain")
+}
 
 test "tents don't go in place of water that fits in just one way" with scenarios {
   expect_case("tight_three_trucks", "--explain")
@@ -149,6 +169,13 @@ test "an idle truck's run is just a title" with scenarios {
   with_tool(() => {
     expect run_command("-", input: case_file("idle_truck.json")).stdout
       .contains("0 of 4 pallets\n\nRun of Lorry: 0 of 129 minutes, 0 of 2 stops\n\nDays of supply")
+  })
+}
+
+test "an empty list of roads counts as given, and leads to no town" with scenarios {
+  with_tool(() => {
+    scenarios.write_file("convoy.json", case_file("empty_roads.json"))
+    expect run_command("convoy.json") == CommandResult { stdout: case_file("empty_roads.out") }
   })
 }
 
@@ -261,10 +288,21 @@ test "two towns' sets may look alike, and food may supply 0, or a town that list
   expect_case("no_slips", "--explain")
 }
 
+test "of two mistakes, an own load's is named before forgotten supplies" with scenarios {
+  expect_refusal(
+    case_file("two_mistakes.json"),
+    "the own load of truck 'Lorry' weighs 501 kg, which is over its max_kg",
+  )
+}
+
 test "a misspelled field or a syntax error gives its line once" with scenarios {
   expect_refusal(
     valley.replace(`"supplies"`, `"suplies"`),
     "line 20: pallets[0].suplies: suplies isn't allowed here. Did you mean supplies?",
+  )
+  expect_refusal(
+    case_file("unknown_field.json"),
+    "line 1: pallets[0].sett: sett isn't allowed here. Did you mean set?",
   )
   expect_refusal(
     valley.replace(`"supplies":`, `"supplies"`),
