@@ -187,7 +187,7 @@ These are its misses on random requests. A miss is a request in which any cargo 
 | Yes | 8 trucks, 12 towns, 600 pallets | A search at least 10 times as long | 17 of 40 |
 
 A longer search can miss too, so its figures are lower bounds. The other rows for 2 to 4 trucks are of the bounded
-search alone, without the trial of every arrangement. `max_steps` in src/convoy/repacking.stet trades time for fewer misses.
+search alone, without the trial of every arrangement. The steps in src/convoy/budget.stet trade time for fewer misses.
 
 Eight trucks, twelve towns and 600 pallets take up to a few seconds. With roads, 400 such requests took 0.4 s on
 average and 2.4 s at most. Forty trucks and 3,000 pallets take up to about a minute, or with roads and sixty

@@ -8,18 +8,12 @@
 // arrangement, most of all a very tight one. So with few trucks and pallets, every arrangement is
 // tried too.
 import random { Rng }
+import ./budget { Budget }
 import ./exhaustive
 import ./loading { Loading }
 import ./request { Truck, most_stops }
 import ./schedule { Schedule }
 import ./ways { place_named }
-
-// How many times cargo may be placed before a search gives up. More steps find more arrangements,
-// but they're all spent on most consignments that end up deferred.
-const max_steps = 5000
-
-// Up to this many towns never have their searches shortened for each other's sake.
-const few_towns = 12
 
 // With up to this many trucks and pallets, no arrangement is missed.
 const few_trucks = 4
@@ -34,7 +28,7 @@ pub type Repacker {
   pieces: List<Piece>,
   clashes: List<List<Bool>>,
   schedules: List<Schedule?>,
-  failures_by_town: Map<Size, Int> = Map(),
+  budget: Budget,
 }
 
 pub fn Repacker.new(loading: Loading) -> Repacker {
@@ -68,7 +62,7 @@ pub fn Repacker.new(loading: Loading) -> Repacker {
 
   clashes = first_of_kind.map(a => first_of_kind.map(b => loading.clash(a, b)))
   schedules = loading.drivers.map(driver => driver.map(given => Schedule(given)))
-  Repacker { pieces, clashes, schedules }
+  Repacker { pieces, clashes, schedules, budget: Budget(loading.request) }
 }
 
 // One truck during a search.
@@ -111,7 +105,7 @@ pub fn Repacker.arrange_with(edit self, loading: Loading, item: Size) -> List<Li
 
   in_play = bays.flat_map(bay => bay.aboard) + [item]
   town = @pieces[item].town
-  steps = @steps_for(town, loading)
+  steps = @budget.steps_for(town)
   is_small =
     bays.size <= few_trucks and in_play.sum(other => @pieces[other].pallet_count) <= few_pallets
   arrangement = if not is_small {
@@ -123,7 +117,7 @@ pub fn Repacker.arrange_with(edit self, loading: Loading, item: Size) -> List<Li
     none
   }
 
-  if arrangement is none { @failures_by_town.increment(town) }
+  if arrangement is none { @budget.record_failure(town) }
   arrangement
 }
 
@@ -186,18 +180,6 @@ fn Repacker.search_for_room(edit self, bays: [Bay], item: Size, steps: Int) -> L
 
   swap(edit @schedules, edit search.schedules)
   if search.homeless.is_empty() { search.bays.map(bay => bay.aboard) } else { none }
-}
-
-// With roads, trucks often have room left that no run can use, so hundreds of searches fail. The
-// first ones for a town are for its most urgent cargo, and are the likeliest to succeed, so they
-// get the most steps. Steps cost most with six stops, so then they also shrink as searches fail for
-// more than a few towns.
-fn Repacker.steps_for(self, town: Size, loading: Loading) -> Int {
-  if loading.request.roads is none { return max_steps }
-  failures = @failures_by_town.get(town) else 0
-  has_long_runs = loading.request.trucks.any(truck => truck.max_stops == most_stops)
-  towns = if has_long_runs { max(few_towns, @failures_by_town.size) } else { few_towns }
-  (2 * max_steps * few_towns).ceil_div((1 + failures) * towns)
 }
 
 fn Repacker.is_hopeless(self, bays: [Bay], piece: Piece) -> Bool {
