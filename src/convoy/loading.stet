@@ -396,6 +396,21 @@ pub fn Loading.fits(self, item: Size, truck: Size) -> Bool {
     and @run_allows(item, truck)
 }
 
+// Says whether the truck could take this consignment if it had no other cargo. A set whose own
+// goods clash fits on no truck, and callers ask that just once, by `clash`.
+pub fn Loading.fits_alone(self, item: Size, truck: Size) -> Bool {
+  require item < @cargo.size, truck < @holds.size
+  spec added = @cargo[item].consignment.pallets
+  claim if has_no_marked_pair(@request, added, added) {
+    result == can_carry(@request, @request.trucks[truck], added)
+  }
+
+  @reaches(item, truck)
+    and @is_big_enough(item, truck)
+    and not @clashes_with_own_load(item, truck)
+    and @has_time_alone(item, truck)
+}
+
 pub fn Loading.fits_somewhere(self, item: Size) -> Bool {
   claim result == @has_place_for(item)
 

@@ -23,12 +23,7 @@ pub fn Figures.new(loading: Loading) -> Figures {
 
     var carriers = List<Size>()
     for truck in 0..loading.holds.size {
-      if loading.reaches(item, truck)
-          and loading.is_big_enough(item, truck)
-          and not loading.clashes_with_own_load(item, truck)
-          and loading.has_time_alone(item, truck) {
-        carriers.push(truck)
-      }
+      if loading.fits_alone(item, truck) { carriers.push(truck) }
     }
 
     town = place_named(loading.request.towns, cargo.consignment.town())

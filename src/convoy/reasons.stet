@@ -93,6 +93,9 @@ fn reason_if_empty(loading: Loading, item: Size) -> Reason? {
   prove reaching[0] < loading.holds.size
     and reaches_all(loading.request, loading.request.trucks[reaching[0]], pallets)
   if loading.clash(item, item) { return :incompatible_set }
+  for truck in reaching {
+    if loading.fits_alone(item, truck) { return none }
+  }
 
   big_enough = reaching.filter(truck => loading.is_big_enough(item, truck))
   if big_enough.is_empty() { return :too_big }
@@ -102,12 +105,6 @@ fn reason_if_empty(loading: Loading, item: Size) -> Reason? {
   }
 
   if not big_enough.any(truck => loading.has_time_alone(item, truck)) { return :too_far }
-  for truck in big_enough {
-    if loading.has_time_alone(item, truck) and not loading.clashes_with_own_load(item, truck) {
-      return none
-    }
-  }
-
   :incompatible_own_load
 }
 
