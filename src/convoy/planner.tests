@@ -70,9 +70,20 @@ test "two heavy pallets trade trucks to make room for a very light one" {
   expect result.deferred.is_empty()
 }
 
-// The search misses the room for B4, and then comes upon it while it looks for room for the tents.
+// The arrangement has the tents and A, but not B, which is more urgent than the tents and now fits.
+test "a reload stops where cargo that was passed over has room after all" {
+  pallets = [water("A"), water("B", "Brill"), pallet("X", "tents")]
+  empty = Draft(request_for([truck("T1", 900, 1), truck("T2", 900, 1)], pallets))
+  reloaded = reload(empty, [[2], [0]])
+  expect reloaded.turns.map(turn => turn.pallet_ids.join(" ")) == ["A"]
+  expect reloaded.next()?.item == 1
+}
+
+// With three trucks, every arrangement of the water is tried. Two idle ones make too many for that.
+// Then the search misses the room for B4, and comes upon it while it looks for room for the tents.
 test "water isn't left behind when it could ride in place of tents" {
-  trucks = [truck("T1", 3000, 8), truck("T2", 2000, 3), truck("T3", 4000, 3)]
+  idle = List.filled_by(each(0, 2), at => truck("Idle{at}", 0, 0))
+  trucks = [truck("T1", 3000, 8), truck("T2", 2000, 3), truck("T3", 4000, 3)] + idle
   pallets = [
     water("B1", "Brill", 920),
     water("B2", "Brill", 710),
