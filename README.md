@@ -160,7 +160,7 @@ pallet of 0 kg, a negative amount or a figure that doesn't fit in 32 bits is cau
   compare the trial of every arrangement, and the quick test of a run's stops, with plain versions.
 - Ties, which cargo a need gets, the aid groups' turns, and that the search finds room. Small convoys, with
   pallets from 1 to 975 kg, are compared with a slow model that tries every arrangement. Eight-truck plans
-  are compared with a separate ranking in test/full_size.py. Both are done with roads and own loads too.
+  are compared with a separate ranking in test/model.py. Both are done with roads and own loads too.
 - That the convoy's average weight for a pallet space leaves out own loads, and that an own load that clashes with
   nothing gives the same plan as lowering the limits by hand.
 - Which order a run takes when several are home equally soon. It's compared with both of those models.

@@ -1,11 +1,11 @@
 #!/usr/bin/env python3
 """Times the built program on eight trucks, sixty towns, 600 pallets and six stops, and checks its plans."""
-import resource
 import sys
 from concurrent.futures import ProcessPoolExecutor
 
 sys.dont_write_bytecode = True
-from full_size import checked_plan, make_request, with_own_loads, with_roads, with_roomy_trucks
+from checking import checked_plan
+from drawing import make_request, with_own_loads, with_roads, with_roomy_trucks
 
 MAX_SECONDS = 20
 
@@ -23,12 +23,6 @@ def with_spokes_only(request):
     return {**request, "roads": [{"from": "Base", "to": name, "minutes": 30 + at} for at, name in enumerate(names)]}
 
 
-def seconds_to_plan(request):
-    started = resource.getrusage(resource.RUSAGE_CHILDREN).ru_utime
-    checked_plan(request)
-    return resource.getrusage(resource.RUSAGE_CHILDREN).ru_utime - started
-
-
 if __name__ == "__main__":
     # The first once took over two minutes. The others have less time, more time and room, own loads, and a hard map.
     requests = [
@@ -39,5 +33,5 @@ if __name__ == "__main__":
         with_spokes_only(sixty_towns(3, 770)),
     ]
     with ProcessPoolExecutor(3) as pool:
-        seconds = list(pool.map(seconds_to_plan, requests))
-    assert max(seconds) <= MAX_SECONDS, f"they took {[round(each) for each in seconds]} s"
+        for planning in [pool.submit(checked_plan, request, MAX_SECONDS) for request in requests]:
+            planning.result()
