@@ -4,6 +4,7 @@ import io
 import json
 import system
 import ./convoy/convoy { Request }
+import ./convoy/wording { describe }
 import ./report
 
 // Shares a relief convoy's trucks by raising the lowest days of supply first.
@@ -17,21 +18,6 @@ Options is cli.Cli { file as "FILE" }
 
 fn report_error(exit_code: u8, message: Str) -> u8 {
   io.report(exit_code, "convoy: {system.unquoted_line(message)}")
-}
-
-// Says where the mistake is, by its line and its path, as far as those are known.
-fn describe(mistake: json.Error, source: [u8]) -> Text {
-  path = if mistake.path.is_empty() { "" } else { "{mistake.path}: " }
-  reason = "{mistake.reason}"
-
-  // The reasons for an unknown field and for most syntax errors have the line already.
-  if reason.starts_with("line ") and reason.cut_text(": ") is (line, some(rest)) {
-    return "{line}: {path}{rest}"
-  }
-
-  offset = mistake.offset else return path + reason
-  if reason.contains(" at line ") { return path + reason }
-  "line {source.first_items(offset).count(byte => byte == '\n') + 1}: {path}{reason}"
 }
 
 fn main() -> u8 {

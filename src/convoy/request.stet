@@ -1,5 +1,6 @@
 // What the planners enter: the towns, the trucks and the pallets that aid groups ask to send.
 import json { Json }
+import ./wording
 
 // A run's order is found by trying them all, so a higher limit would need another method.
 pub const most_stops = 6
@@ -59,36 +60,7 @@ pub Pallet is Json
 // Reads a request from JSON. A misspelled field is refused, since skipping one such as `set` or
 // `incompatible` would silently drop a rule.
 pub fn Request.from_json(source: [u8]) -> Request fails json.Error {
-  json.decode_strict<Request>(source) catch mistake {
-    var told = json.Error { ..mistake, reason: with_true_range(mistake.reason, mistake.path) }
-    if owner_of_field(mistake.path, source) is some(owner) { told.path.add(" of {owner}") }
-    fail told
-  }
-}
-
-// The reader offers a u32's whole range, even for a field that allows less.
-fn with_true_range(reason: LogLine, path: Str) -> LogLine {
-  if "{reason}" != "must be 0 to {u32.max_value()}" { return reason }
-  match path.cut_last('.').1 {
-    some("max_stops") => "must be 1 to {most_stops}"
-    some("kg" | "minutes") => "must be 1 to {u32.max_value()}"
-    else => reason
-  }
-}
-
-// Names the truck or the road, if a path such as `roads[2].minutes` leads to a figure for runs or
-// into an own load.
-fn owner_of_field(path: Str, source: [u8]) -> Text? {
-  (list, some(rest)) = path.cut('[') else return none
-  (position, some(field)) = rest.cut_text("].") else return none
-  document = json.parse(source) catch _ { return none }
-  owner = document.at(list).item(try position.to_int())
-  match (list, field.cut('[').0) {
-    ("trucks", "max_stops" | "max_minutes" | "minutes_per_stop" | "own_load") =>
-      "truck '{try owner.at("name").as_text()}'"
-    ("roads", "minutes") => road_name(try owner.at("from").as_text(), try owner.at("to").as_text())
-    else => none
-  }
+  json.decode_strict<Request>(source) catch e { fail wording.with_advice(e, source) }
 }
 
 pub spec fn Road.joins(self, a: Text, b: Text) -> Bool {
@@ -96,7 +68,7 @@ pub spec fn Road.joins(self, a: Text, b: Text) -> Bool {
 }
 
 pub fn Road.name(self) -> Text { road_name(@from, @to) }
-fn road_name(from: Str, to: Str) -> Text { "the road from '{from}' to '{to}'" }
+pub fn road_name(from: Str, to: Str) -> Text { "the road from '{from}' to '{to}'" }
 
 pub fn Truck.own_items(self) -> [OwnItem] {
   items = @own_load else return []
