@@ -158,6 +158,44 @@ fn refusal(request: Request) -> Text {
   "accepted"
 }
 
+// Each request has the mistake that's expected, and all of the later ones.
+test "of several mistakes, the one that's checked first is named" {
+  expected: List<Text> = [
+    "goods 'pump' is listed twice",
+    "'fuel' is marked incompatible with itself",
+    "truck 'Van' names the town 'Ardn'",
+    "pallet 'R' names the goods 'rice'",
+    "sets 'well' and 'Well'",
+    "set 'camp' has only one pallet",
+    "an essential of 'Brill' has a blank name",
+    "the depot 'Base' can't be used",
+    "the own load of truck 'Lorry'",
+    "pallet 'W' is 'water'",
+  ]
+
+  first = each(0..expected.size)
+  var request = request_for([], [pallet("W", "water")])
+  if first <= 8 {
+    request.trucks.push(carrying(truck("Lorry", 1, 1), "fuel 2 0"))
+  }
+
+  if first <= 7 { request.depot = "Base" }
+  if first <= 6 {
+    request.towns[1].essentials[""] = Essential { stock: 1, daily_use_per_person: 1 }
+  }
+
+  if first <= 5 { request.pallets.push(in_set("camp", pallet("X", "tents"))) }
+  if first <= 4 {
+    request.pallets.extend(["well", "Well"].map(set => in_set(set, water(set))))
+  }
+
+  if first <= 3 { request.pallets.push(pallet("R", "rice")) }
+  if first <= 2 { request.trucks.push(truck("Van", 1, 1, "Ardn")) }
+  if first <= 1 { request.incompatible.push(("fuel", "fuel")) }
+  if first <= 0 { request.goods.push("pump") }
+  expect refusal(request).starts_with(expected[first])
+}
+
 const lorry = limited(truck("Lorry", 900, 9), 3, 300, 20)
 const for_runs = with_roads(request_for([lorry], []), "Base Arden 30")
 
