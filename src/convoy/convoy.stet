@@ -9,10 +9,11 @@ import ./fairness { serves_fewest_days_first }
 import ./needs
 import ./outcome
 import ./planner
+import ./problem
 import ./reasons
 import ./request
 import ./runs
-import ./validation
+import ./validity
 
 pub type Request = request.Request
 pub type Town = request.Town
@@ -25,7 +26,7 @@ pub type Name = request.Name
 pub type Kilograms = request.Kilograms
 pub type Quantity = request.Quantity
 pub type Amount = request.Amount
-pub type Problem = validation.Problem
+pub type Problem = problem.Problem
 
 pub type Plan = outcome.Plan
 pub type Manifest = outcome.Manifest
@@ -40,7 +41,7 @@ pub type Shortage = outcome.Shortage
 
 // Decides what goes on each truck. It only fails if the request has a mistake in it.
 pub fn plan(wanted: Request) -> Plan fails Problem {
-  claim succeeds == validation.is_valid(wanted)
+  claim succeeds == validity.is_valid(wanted)
   claim if succeeds { result.has_safe_trucks(wanted) }
   claim if succeeds {
     every manifest in result.manifests { manifest.passes_checkpoint(wanted) }

@@ -11,10 +11,10 @@ import ./outcome { Manifest, Shortage, Turn, times_chosen }
 import ./priority { Choice, Queue, stays_in_step }
 import ./request { Request }
 import ./rules { times_listed }
-import ./validation
+import ./validity
 
 pub type Draft { pub readonly loading: Loading, queue: Queue, pub readonly turns: List<Turn> }
-  claim validation.is_valid(@loading.request)
+  claim validity.is_valid(@loading.request)
 
   // What's aboard is just what the turns have chosen.
   claim every id: Text { @loading.times_aboard(id) == times_chosen(@turns, id) }
@@ -24,7 +24,7 @@ pub type Draft { pub readonly loading: Loading, queue: Queue, pub readonly turns
   claim is_fair_as_loaded(@turns, @loading)
 
 pub fn Draft.new(request: Request) -> Draft {
-  proved require validation.is_valid(request)
+  proved require validity.is_valid(request)
   claim identical(result.loading.request, request)
 
   empty = Loading(request)

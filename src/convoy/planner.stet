@@ -4,15 +4,17 @@ import ./fairness { rides_as_listed, serves_fewest_days_first }
 import ./loading { Loading, load_of }
 import ./needs { Need, is_days_of }
 import ./outcome { Deferred, Manifest, Plan, Supply }
+import ./problem { Problem }
 import ./reasons
 import ./repacking { Repacker }
 import ./request { Request }
 import ./rules { can_carry, has_whole_sets, is_among, kg_aboard, supplied, times_listed }
 import ./stowing { best_truck }
-import ./validation { Problem }
+import ./validation
+import ./validity
 
 pub fn plan(request: Request) -> Plan fails Problem {
-  claim succeeds == validation.is_valid(request)
+  claim succeeds == validity.is_valid(request)
   claim if succeeds { result.has_safe_trucks(request) }
   claim if succeeds { result.has_true_runs(request) }
   claim if succeeds { result.keeps_sets_whole(request) }

@@ -5,6 +5,8 @@ import ./loading { Loading }
 import ./request { Pallet, Request }
 import ./rules { can_carry, has_no_marked_pair, is_within_limits, reaches_all, suits_own_load }
 
+// `incompatible_own_load` is about cargo that clashes with own loads. The Problem of that name is
+// something else: an own load that clashes with itself, for which the request is refused.
 pub table Reason        | explanation: Str {
   unreachable           | "no truck can reach the town"
   incompatible_set      | "its set has goods that can't share a truck"

@@ -1,191 +1,12 @@
 // Refuses a request whose parts don't agree. Most of these are typing mistakes that would otherwise
 // give a plan that looks right, with a set split or a town passed over.
+import ./problem { Problem }
 import ./request { Essential, Pallet, Request, Road, Town, Truck, most_stops }
-import ./rules { can_carry_own_load, own_load_of, supplied, times_listed }
-
-pub type Problem =
-  | repeated(kind: Text, name: Text)
-  | blank_essential(town: Text)
-  | unknown_town(named_by: Text, town: Text)
-  | unknown_goods(named_by: Text, goods: Text)
-  | unknown_essential(pallet: Text, town: Text, essential: Text)
-  | missing_supplies(pallet: Text, town: Text, essential: Text)
-  | incompatible_with_itself(goods: Text)
-  | set_of_one(set: Text)
-  | set_for_two_towns(set: Text)
-  | set_spelled_twice(town: Text, first: Text, second: Text)
-  | too_large(town: Text, essential: Text)
-  | missing_for_runs(owner: Text, field: Text)
-  | stops_out_of_range(truck: Text)
-  | depot_is_a_town(depot: Text)
-  | unknown_place(road: Road, place: Text)
-  | road_to_itself(Road)
-  | road_takes_no_time(Road)
-  | repeated_road(Road)
-  | own_load_too_heavy(truck: Text, kg: Int)
-  | own_load_too_bulky(truck: Text, spaces: Int)
-  | incompatible_own_load(truck: Text, first: Text, second: Text)
-
-pub Problem is Shown {
-  fn text(self) -> Text {
-    match self {
-      :repeated(kind, name) => "{kind} '{name}' is listed twice"
-      :blank_essential(town) => "an essential of '{town}' has a blank name"
-      :unknown_town(named_by, town) => "{named_by} names the town '{town}', which isn't listed"
-      :unknown_goods(named_by, goods) => "{named_by} names the goods '{goods}', which aren't listed"
-      :unknown_essential(pallet, town, essential) =>
-        "pallet '{pallet}' supplies '{essential}', which isn't among the essentials of '{town}'"
-      :missing_supplies(pallet, town, essential) =>
-        "pallet '{pallet}' is '{essential}', an essential of '{town}', "
-          + "but its supplies don't say how much. 0 will do"
-      :incompatible_with_itself(goods) => "'{goods}' is marked incompatible with itself"
-      :set_of_one(set) => "set '{set}' has only one pallet. Is its name misspelled?"
-      :set_for_two_towns(set) => "set '{set}' has pallets for different towns"
-      :set_spelled_twice(town, first, second) =>
-        "sets '{first}' and '{second}' for '{town}' differ only in white space or capitals. "
-          + "Are they one set?"
-      :too_large(town, essential) => "the figures for '{essential}' in '{town}' are too large"
-      :missing_for_runs(owner, field) => "{owner} can't be used for runs without '{field}'"
-      :stops_out_of_range(truck) => "truck '{truck}' must have a max_stops from 1 to {most_stops}"
-      :depot_is_a_town(depot) => "the depot '{depot}' is named like a town"
-      :unknown_place(road, place) =>
-        "{road.name()} names '{place}', which isn't the depot or a listed town"
-      :road_to_itself(road) => "{road.name()} joins a place to itself"
-      :road_takes_no_time(road) => "{road.name()} must take at least 1 minute"
-      :repeated_road(road) => "{road.name()} joins the same places as an earlier road"
-      :own_load_too_heavy(truck, kg) =>
-        "the own load of truck '{truck}' weighs {kg} kg, which is over its max_kg"
-      :own_load_too_bulky(truck, spaces) => "the own load of truck '{truck}' takes {spaces.with_noun("space", "spaces")}, which is over its max_pallets"
-      :incompatible_own_load(truck, first, second) =>
-        "the own load of truck '{truck}' has '{first}' and '{second}', which can't share a truck"
-    }
-  }
-}
-
-// Says that the request has none of the mistakes that NOTES.md lists.
-pub spec fn is_valid(request: Request) -> Bool {
-  has_distinct_names(request)
-    and names_only_what_is_listed(request)
-    and forgets_no_supplies(request.pallets, request.towns)
-    and spells_each_set_one_way(request.pallets)
-    and has_proper_sets(request.pallets)
-    and is_valid_for_runs(request)
-    and every truck in request.trucks { has_proper_own_load(request, truck) }
-    and has_proper_essentials(request.towns, request.pallets)
-}
-
-spec fn has_distinct_names(request: Request) -> Bool {
-  request.goods.all_distinct(name => name)
-    and request.towns.all_distinct(town => town.name)
-    and request.trucks.all_distinct(truck => truck.name)
-    and request.pallets.all_distinct(pallet => pallet.id)
-}
-
-spec fn names_only_what_is_listed(request: Request) -> Bool {
-  request.incompatible.all(
-    ((first, second)) => request.goods.has(first) and request.goods.has(second) and first != second
-  )
-    and every truck in request.trucks {
-      every name in truck.reaches {
-        any town in request.towns { town.name == name }
-      }
-    }
-    and every pallet in request.pallets {
-      request.goods.has(pallet.goods) and has_destination(pallet, request.towns)
-    }
-}
-
-spec fn has_destination(pallet: Pallet, towns: [Town]) -> Bool {
-  any town in towns {
-    town.name == pallet.town
-      and every essential, _ in pallet.supplies { town.essentials.has(essential) }
-  }
-}
-
-// Says that a pallet of one of its town's essentials names that essential in its supplies.
-spec fn forgets_no_supplies(pallets: [Pallet], towns: [Town]) -> Bool {
-  opaque
-  every pallet in pallets {
-    every town in towns {
-      if town.name == pallet.town and town.essentials.has(pallet.goods) {
-        pallet.supplies.has(pallet.goods)
-      }
-    }
-  }
-}
-
-spec fn spells_each_set_one_way(pallets: [Pallet]) -> Bool {
-  opaque
-  every a in pallets {
-    every b in pallets {
-      if a.town == b.town and a.set is some(first) and b.set is some(second) {
-        first == second or bare_letters(first) != bare_letters(second)
-      }
-    }
-  }
-}
-
-// Says that each set has several pallets, all for one town.
-spec fn has_proper_sets(pallets: [Pallet]) -> Bool {
-  every pallet in pallets {
-    if pallet.set is not none {
-      pallets.count(other => other.set == pallet.set) > 1 and every other in pallets {
-        if other.set == pallet.set { other.town == pallet.town }
-      }
-    }
-  }
-}
-
-spec fn has_proper_own_load(request: Request, truck: Truck) -> Bool {
-  can_carry_own_load(request, truck)
-    and every item in own_load_of(truck) { request.goods.has(item.goods) }
-}
-
-spec fn has_proper_essentials(towns: [Town], pallets: [Pallet]) -> Bool {
-  every town in towns {
-    every name, essential in town.essentials {
-      not name.is_blank() and has_small_figures(town, name, essential, pallets)
-    }
-  }
-}
-
-spec fn has_small_figures(town: Town, name: Text, essential: Essential, pallets: [Pallet]) -> Bool {
-  daily_use = essential.daily_use_per_person.units * town.population
-  stock = essential.stock.units + supplied(pallets, town.name, name)
-  daily_use <= Int.max_value()
-    and stock <= Int.max_value()
-    and (daily_use == 0 or 100 * stock / daily_use <= Int.max_value())
-}
-
-// Says that the request gives none of what runs need, or all of it with no mistake.
-spec fn is_valid_for_runs(request: Request) -> Bool {
-  opaque
-  match (request.depot, request.roads) {
-    (none, none) => every truck in request.trucks {
-      truck.max_stops is none and truck.max_minutes is none and truck.minutes_per_stop is none
-    }
-    (some(depot), some(roads)) => has_proper_roads(roads, depot, request.towns)
-      and every town in request.towns { town.name != depot }
-      and every truck in request.trucks { has_run_limits(truck) }
-    else => false
-  }
-}
-
-spec fn has_run_limits(truck: Truck) -> Bool {
-  truck.max_stops is some(stops)
-    and 1 <= stops <= 6
-    and truck.max_minutes is not none
-    and truck.minutes_per_stop is not none
-}
-
-spec fn has_proper_roads(roads: [Road], depot: Text, towns: [Town]) -> Bool {
-  every at, road in roads {
-    road.minutes > 0
-      and road.from != road.to
-      and (road.from == depot or any town in towns { town.name == road.from })
-      and (road.to == depot or any town in towns { town.name == road.to })
-      and every earlier in 0..at { not roads[earlier].joins(road.from, road.to) }
-  }
+import ./rules { times_listed }
+import ./validity {
+  bare_letters, forgets_no_supplies, has_destination, has_distinct_names, has_proper_essentials,
+  has_proper_own_load, has_proper_roads, has_proper_sets, has_run_limits, has_small_figures,
+  is_valid, is_valid_for_runs, names_only_what_is_listed, spells_each_set_one_way,
 }
 
 pub fn validate(request: Request) fails Problem {
@@ -285,11 +106,6 @@ fn validate_set_spellings(pallets: [Pallet]) fails Problem {
     first = spellings.get_or_insert((pallet.town, bare_letters(set)), set)
     if first != set { fail :set_spelled_twice(pallet.town, first, set) }
   }
-}
-
-// Leaves out all white space, and makes the capitals A to Z small.
-fn bare_letters(name: Str) -> List<Char> {
-  name.char_list().filter(char => not char.is_space()).map(char => char.lower_ascii())
 }
 
 fn validate_sets(pallets: [Pallet]) fails Problem {

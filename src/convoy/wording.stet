@@ -1,5 +1,5 @@
 // Words the refusal of a request that can't be read from JSON. This is the only code that looks
-// inside the JSON reader's paths and messages, which are text. validation.stet words the refusal of
+// inside the JSON reader's paths and messages, which are text. problem.stet words the refusal of
 // a request that was read, but has a mistake.
 import json
 import ./request { most_stops, road_name }

@@ -4,7 +4,7 @@ part of draft
 
 // What's most urgent by the queue's figures is most urgent by the request's.
 proof fn turn_is_fair(queue: Queue, loading: Loading, choice: Choice, turn: Turn) {
-  require validation.is_valid(loading.request)
+  require validity.is_valid(loading.request)
   require queue.is_in_step(loading), queue.puts_first(choice, loading)
   require choice.item < loading.cargo.size,
     describes(turn, loading.cargo[choice.item].consignment, choice.need)
