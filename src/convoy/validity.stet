@@ -2,16 +2,17 @@
 import ./request { Essential, Pallet, Request, Road, Town, Truck }
 import ./rules { can_carry_own_load, own_load_of, supplied }
 
-// Says that the request has none of the mistakes that README.md and NOTES.md list.
+// Says that the request has none of the mistakes that README.md and NOTES.md list. The parts are in
+// the order in which `validate` checks them, though here the order makes no difference.
 pub spec fn is_valid(request: Request) -> Bool {
   has_distinct_names(request)
     and names_only_what_is_listed(request)
-    and forgets_no_supplies(request.pallets, request.towns)
     and spells_each_set_one_way(request.pallets)
     and has_proper_sets(request.pallets)
+    and has_proper_essentials(request.towns, request.pallets)
     and is_valid_for_runs(request)
     and every truck in request.trucks { has_proper_own_load(request, truck) }
-    and has_proper_essentials(request.towns, request.pallets)
+    and forgets_no_supplies(request.pallets, request.towns)
 }
 
 pub spec fn has_distinct_names(request: Request) -> Bool {
@@ -42,18 +43,6 @@ pub spec fn has_destination(pallet: Pallet, towns: [Town]) -> Bool {
   }
 }
 
-// Says that a pallet of one of its town's essentials names that essential in its supplies.
-pub spec fn forgets_no_supplies(pallets: [Pallet], towns: [Town]) -> Bool {
-  opaque
-  every pallet in pallets {
-    every town in towns {
-      if town.name == pallet.town and town.essentials.has(pallet.goods) {
-        pallet.supplies.has(pallet.goods)
-      }
-    }
-  }
-}
-
 pub spec fn spells_each_set_one_way(pallets: [Pallet]) -> Bool {
   opaque
   every a in pallets {
@@ -80,11 +69,6 @@ pub spec fn has_proper_sets(pallets: [Pallet]) -> Bool {
       }
     }
   }
-}
-
-pub spec fn has_proper_own_load(request: Request, truck: Truck) -> Bool {
-  can_carry_own_load(request, truck)
-    and every item in own_load_of(truck) { request.goods.has(item.goods) }
 }
 
 pub spec fn has_proper_essentials(towns: [Town], pallets: [Pallet]) -> Bool {
@@ -136,5 +120,22 @@ pub spec fn has_proper_roads(roads: [Road], depot: Text, towns: [Town]) -> Bool 
       and (road.from == depot or any town in towns { town.name == road.from })
       and (road.to == depot or any town in towns { town.name == road.to })
       and every earlier in 0..at { not roads[earlier].joins(road.from, road.to) }
+  }
+}
+
+pub spec fn has_proper_own_load(request: Request, truck: Truck) -> Bool {
+  can_carry_own_load(request, truck)
+    and every item in own_load_of(truck) { request.goods.has(item.goods) }
+}
+
+// Says that a pallet of one of its town's essentials names that essential in its supplies.
+pub spec fn forgets_no_supplies(pallets: [Pallet], towns: [Town]) -> Bool {
+  opaque
+  every pallet in pallets {
+    every town in towns {
+      if town.name == pallet.town and town.essentials.has(pallet.goods) {
+        pallet.supplies.has(pallet.goods)
+      }
+    }
   }
 }
