@@ -1,5 +1,8 @@
 // Decides whose turn it is: always the town with the fewest days left of something that can still
 // be sent, and only then cargo that supplies no essential.
+
+part proofs/demands
+
 import ./consignment { Consignment }
 import ./loading { Loading, room_shrinks, totals_grow }
 import ./needs { Need }
@@ -225,23 +228,6 @@ pub spec fn Queue.has_recorded(self, loaded: Consignment, before: Queue) -> Bool
         and demand.need.stock.units
           == was.need.stock.units + supplied(loaded.pallets, was.need.town, was.need.essential)
     }
-}
-
-pub proof fn stays_in_step(
-  queue: Queue,
-  loading: Loading,
-  next_queue: Queue,
-  next_loading: Loading,
-  item: Int,
-) {
-  require queue.is_in_step(loading), next_loading.has_gained(item, loading)
-  require next_queue.has_recorded(next_loading.cargo[item].consignment, queue)
-  require queue.overlooks_nothing(loading)
-  claim next_queue.is_in_step(next_loading) and next_queue.overlooks_nothing(next_loading)
-
-  room_shrinks(loading, next_loading, item)
-  totals_grow(loading, next_loading, item)
-  prove every demand in next_queue.demands { demand.has_right_offers(next_loading) }
 }
 
 pub fn Queue.record_loaded(edit self, loaded: Consignment) {
