@@ -88,111 +88,6 @@ pub type Loading {
       and can_run(@request, @request.trucks[truck], hold.stops)
   }
 
-pub spec fn kg_on(cargo: [Cargo], truck: Int) -> Int {
-  cargo.sum(each_one => if each_one.truck == truck { each_one.consignment.kg } else { 0 })
-}
-
-pub spec fn count_on(cargo: [Cargo], truck: Int) -> Int {
-  cargo.sum(each_one => if each_one.truck == truck { each_one.consignment.pallets.size } else { 0 })
-}
-
-pub spec fn times_on(cargo: [Cargo], truck: Int, id: Text) -> Int {
-  cargo.sum(each_one => if each_one.truck == truck {
-    times_listed(each_one.consignment.pallets, id)
-  } else {
-    0
-  })
-}
-
-// Returns all the pallets that are on a truck.
-pub spec fn load_of(cargo: [Cargo], truck: Int) -> [Pallet] {
-  claim result.sum(pallet => pallet.kg) == kg_on(cargo, truck)
-  claim result.size == count_on(cargo, truck)
-  claim every id: Text { times_listed(result, id) == times_on(cargo, truck, id) }
-  claim every pallet in result {
-    any each_one in cargo {
-      each_one.truck == truck and is_among(pallet, each_one.consignment.pallets)
-    }
-  }
-
-  claim every each_one in cargo {
-    if each_one.truck == truck {
-      every pallet in each_one.consignment.pallets { is_among(pallet, result) }
-    }
-  }
-
-  last = cargo.last() else return []
-  earlier = load_of(cargo[..cargo.size - 1], truck)
-  if last.truck == truck { earlier + last.consignment.pallets } else { earlier }
-}
-
-pub spec fn Loading.is_aboard(self, item: Int) -> Bool {
-  0 <= item < @cargo.size and @cargo[item].truck is not none
-}
-
-// Says that the two have the same request and consignments, wherever those are stowed.
-pub spec fn Loading.has_same_cargo(self, other: Loading) -> Bool {
-  identical(@request, other.request)
-    and @cargo.size == other.cargo.size
-    and every item, each_one in @cargo {
-      identical(each_one.consignment, other.cargo[item].consignment)
-    }
-}
-
-pub spec fn Loading.times_aboard(self, id: Text) -> Int {
-  @cargo.sum(each_one => if each_one.truck is none {
-    0
-  } else {
-    times_listed(each_one.consignment.pallets, id)
-  })
-}
-
-// Returns how much of an essential the cargo that's aboard brings to a town, in millionths.
-pub spec fn Loading.delivered(self, town: Text, essential: Text) -> Int {
-  @cargo.sum(each_one => if each_one.truck is none {
-    0
-  } else {
-    supplied(each_one.consignment.pallets, town, essential)
-  })
-}
-
-// Says that `item` has come aboard, and that nothing else has changed places.
-pub spec fn Loading.has_gained(self, item: Int, before: Loading) -> Bool {
-  @has_same_cargo(before)
-    and not before.is_aboard(item)
-    and @is_aboard(item)
-    and every other in 0..@cargo.size {
-      other == item or @cargo[other].truck == before.cargo[other].truck
-    }
-}
-
-// Returns what's on each truck.
-pub spec fn Loading.loads(self) -> [[Pallet]] {
-  range_list(0, @holds.size).map(truck => load_of(@cargo, truck))
-}
-
-// Says that the truck's rules allow it to take this consignment as well.
-pub spec fn Loading.could_take(self, item: Int, truck: Int) -> Bool {
-  0 <= item < @cargo.size
-    and 0 <= truck < @holds.size
-    and can_carry(
-      @request,
-      @request.trucks[truck],
-      load_of(@cargo, truck) + @cargo[item].consignment.pallets,
-    )
-}
-
-pub spec fn Loading.has_place_for(self, item: Int) -> Bool {
-  any truck in 0..@holds.size { @could_take(item, truck) }
-}
-
-// Says that no truck could take any of the cargo that's waiting.
-pub spec fn Loading.is_full(self) -> Bool {
-  every item, each_one in @cargo {
-    if each_one.truck is none { not @has_place_for(item) }
-  }
-}
-
 pub fn Loading.new(take request: Request) -> Loading {
   proved require every truck in request.trucks { can_carry_own_load(request, truck) }
   claim identical(result.request, old request)
@@ -396,4 +291,111 @@ pub fn Loading.pallets_on(self, truck: Size) -> List<Pallet> {
 
   proof stops_decide(self, truck, [], @holds[truck].stops)
   pallets
+}
+
+// The rest of this file never runs. It has the words in which claims speak of a Loading.
+
+pub spec fn kg_on(cargo: [Cargo], truck: Int) -> Int {
+  cargo.sum(each_one => if each_one.truck == truck { each_one.consignment.kg } else { 0 })
+}
+
+pub spec fn count_on(cargo: [Cargo], truck: Int) -> Int {
+  cargo.sum(each_one => if each_one.truck == truck { each_one.consignment.pallets.size } else { 0 })
+}
+
+pub spec fn times_on(cargo: [Cargo], truck: Int, id: Text) -> Int {
+  cargo.sum(each_one => if each_one.truck == truck {
+    times_listed(each_one.consignment.pallets, id)
+  } else {
+    0
+  })
+}
+
+// Returns all the pallets that are on a truck.
+pub spec fn load_of(cargo: [Cargo], truck: Int) -> [Pallet] {
+  claim result.sum(pallet => pallet.kg) == kg_on(cargo, truck)
+  claim result.size == count_on(cargo, truck)
+  claim every id: Text { times_listed(result, id) == times_on(cargo, truck, id) }
+  claim every pallet in result {
+    any each_one in cargo {
+      each_one.truck == truck and is_among(pallet, each_one.consignment.pallets)
+    }
+  }
+
+  claim every each_one in cargo {
+    if each_one.truck == truck {
+      every pallet in each_one.consignment.pallets { is_among(pallet, result) }
+    }
+  }
+
+  last = cargo.last() else return []
+  earlier = load_of(cargo[..cargo.size - 1], truck)
+  if last.truck == truck { earlier + last.consignment.pallets } else { earlier }
+}
+
+pub spec fn Loading.is_aboard(self, item: Int) -> Bool {
+  0 <= item < @cargo.size and @cargo[item].truck is not none
+}
+
+// Says that the two have the same request and consignments, wherever those are stowed.
+pub spec fn Loading.has_same_cargo(self, other: Loading) -> Bool {
+  identical(@request, other.request)
+    and @cargo.size == other.cargo.size
+    and every item, each_one in @cargo {
+      identical(each_one.consignment, other.cargo[item].consignment)
+    }
+}
+
+pub spec fn Loading.times_aboard(self, id: Text) -> Int {
+  @cargo.sum(each_one => if each_one.truck is none {
+    0
+  } else {
+    times_listed(each_one.consignment.pallets, id)
+  })
+}
+
+// Returns how much of an essential the cargo that's aboard brings to a town, in millionths.
+pub spec fn Loading.delivered(self, town: Text, essential: Text) -> Int {
+  @cargo.sum(each_one => if each_one.truck is none {
+    0
+  } else {
+    supplied(each_one.consignment.pallets, town, essential)
+  })
+}
+
+// Says that `item` has come aboard, and that nothing else has changed places.
+pub spec fn Loading.has_gained(self, item: Int, before: Loading) -> Bool {
+  @has_same_cargo(before)
+    and not before.is_aboard(item)
+    and @is_aboard(item)
+    and every other in 0..@cargo.size {
+      other == item or @cargo[other].truck == before.cargo[other].truck
+    }
+}
+
+// Returns what's on each truck.
+pub spec fn Loading.loads(self) -> [[Pallet]] {
+  range_list(0, @holds.size).map(truck => load_of(@cargo, truck))
+}
+
+// Says that the truck's rules allow it to take this consignment as well.
+pub spec fn Loading.could_take(self, item: Int, truck: Int) -> Bool {
+  0 <= item < @cargo.size
+    and 0 <= truck < @holds.size
+    and can_carry(
+      @request,
+      @request.trucks[truck],
+      load_of(@cargo, truck) + @cargo[item].consignment.pallets,
+    )
+}
+
+pub spec fn Loading.has_place_for(self, item: Int) -> Bool {
+  any truck in 0..@holds.size { @could_take(item, truck) }
+}
+
+// Says that no truck could take any of the cargo that's waiting.
+pub spec fn Loading.is_full(self) -> Bool {
+  every item, each_one in @cargo {
+    if each_one.truck is none { not @has_place_for(item) }
+  }
 }
