@@ -41,12 +41,10 @@ pub type Shortage = outcome.Shortage
 
 // Decides what goes on each truck. It only fails if the request has a mistake in it.
 pub fn plan(wanted: Request) -> Plan fails Problem {
+  // These are the rules. `planner.plan` proves them of its code, and they're repeated here so that
+  // a caller finds every promise in one place.
   claim succeeds == validity.is_valid(wanted)
   claim if succeeds { result.has_safe_trucks(wanted) }
-  claim if succeeds {
-    every manifest in result.manifests { manifest.passes_checkpoint(wanted) }
-  }
-
   claim if succeeds { result.has_true_runs(wanted) }
   claim if succeeds { result.keeps_sets_whole(wanted) }
   claim if succeeds { result.lists_each_pallet_once(wanted) }
@@ -57,8 +55,15 @@ pub fn plan(wanted: Request) -> Plan fails Problem {
   claim if succeeds { result.carries_what_was_chosen() }
   claim if succeeds { result.defers_nothing_that_fits(wanted) }
   claim if succeeds { result.gives_true_reasons(wanted) }
-  claim if succeeds { result.raises_no_false_hope(wanted) }
   claim if succeeds { result.shows_true_days(wanted) }
+
+  // These two name harms that must never happen, without the rules' wording. They follow from the
+  // claims above, and so check the rules themselves. That's why `planner.plan` doesn't have them.
+  claim if succeeds {
+    every manifest in result.manifests { manifest.passes_checkpoint(wanted) }
+  }
+
+  claim if succeeds { result.raises_no_false_hope(wanted) }
 
   planner.plan(wanted)
 }

@@ -13,6 +13,8 @@ import ./stowing { best_truck }
 import ./validation
 import ./validity
 
+// These claims are the rules, which are proved from the code below. `convoy.plan` repeats them for
+// callers, and adds two about harm that follow from them. A new rule goes in both.
 pub fn plan(request: Request) -> Plan fails Problem {
   claim succeeds == validity.is_valid(request)
   claim if succeeds { result.has_safe_trucks(request) }
