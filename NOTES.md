@@ -34,9 +34,7 @@ Rules 1 to 7 and 11 hold with roads too. There a truck could take cargo only if 
 - A need gets the pallet or set that adds the most for the room it takes. Its room is its weight, or the
   convoy's average weight for its pallet spaces if that's more. A tie goes to the aid group with the least
   weight aboard, and then to the one listed first. A set from several groups counts as the least served one's.
-- So a small pallet can shut out a large one that would have added more days.
 - The average weight for a pallet space is rounded down to a kilogram, and counts trucks that reach no town.
-- Past four trucks or twelve pallets, roads that limit nothing can change which cargo goes.
 - A town whose cargo doesn't fit holds up nobody: its smaller cargo is tried, and then the next town's.
 - If later moves show that cargo that was passed over had room, it gets its turn after all, and the turns after
   it are taken afresh. That's the only time that cargo loses its place, and the plan shows only the final turns.

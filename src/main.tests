@@ -5,6 +5,7 @@ const flood: Str = embed "../examples/flood.json"
 const flood_report: Str = embed "../examples/flood.txt"
 const valley: Str = embed "../examples/valley.json"
 const valley_report: Str = embed "../examples/valley.txt"
+const readme: Str = embed "../README.md"
 const cases = embed "../test/cases/"
 const digits = ascii_set("0123456789")
 
@@ -47,6 +48,16 @@ test "the example is planned, from a file or from standard input" with scenarios
     (without_turns, _) = flood_report.cut_text("\nOrder of choice")
     expect run_command("-", input: flood) == CommandResult { stdout: without_turns }
   })
+}
+
+fn readme_between(start: Str, end: Str) -> Str {
+  (_, some(rest)) = readme.cut_text(start) else panic("README.md has the first plan")
+  rest.cut_text(end).0
+}
+
+test "README.md's first plan runs as shown" with scenarios {
+  request = readme_between("tmp/main - --explain <<'END'\n", "END\n")
+  expect_output("- --explain", request, readme_between("```text\n", "```"))
 }
 
 test "a missing file or a wrong command line exits with 2" with scenarios {
