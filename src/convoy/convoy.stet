@@ -1,7 +1,8 @@
 // Shares a relief convoy's weight and space by raising the lowest days of supply first.
 //
 // This is all that a caller imports. Build a Request, or read one with `Request.from_json`, and
-// pass it to `plan`.
+// pass it to `plan`. The command in this project also uses wording.stet, to put a line number on a
+// refusal.
 
 pub module
 
